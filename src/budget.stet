@@ -2,6 +2,7 @@
 // load that is safe to the end of the forecast. So a later grant can't undo an earlier one,
 // whichever hours they are in.
 import ./battery { Wh }
+import ./search { highest_fitting }
 import ./supply { Supply, lighter_load_is_safe, lighter_load_keeps_more }
 
 pub type Budget {
@@ -83,22 +84,9 @@ pub fn Budget.grant_up_to(edit self, hour: Size, wanted: Size) -> Size {
   claim @load == (old @load).with_item_at(hour, old @load[hour] + result)
   claim result == wanted or (result < wanted and @is_full(hour))
 
-  promised = @load[hour]
-  var fitting = 0, too_much = wanted + 1
-  while too_much - fitting > 1 {
-    invariant 0 <= fitting < too_much <= wanted + 1
-    invariant @supply.is_safe(@load.with_item_at(hour, promised + fitting), @carry_over)
-    invariant too_much > wanted
-      or not @supply.is_safe(@load.with_item_at(hour, promised + too_much), @carry_over)
-
-    middle = (fitting + too_much) / 2
-    var load = copy @load
-    load[hour] = promised + middle
-    if @is_safe(load) { fitting = middle } else { too_much = middle }
-  }
-
-  @load[hour] = promised + fitting
-  fitting
+  granted = highest_fitting(0, wanted, more => @is_safe(plus_at(@load, hour, more)))
+  @load[hour] += granted
+  granted
 }
 
 // Keeps later grants from leaving less than `wanted` in the battery at the end, or less than what
@@ -134,4 +122,9 @@ pub fn plus(load: [Int], more: [Int]) -> List<Int> {
   claim result.size == load.size and every hour, wh in result { wh == load[hour] + more[hour] }
 
   List.filled_by(load.size, hour => load[hour] + more[hour])
+}
+
+fn plus_at(take load: List<Int>, hour: Size, more: Size) -> List<Int> {
+  load[hour] += more
+  load
 }
