@@ -38,12 +38,17 @@ pub spec fn is_fair(asks: [Ask], shares: [Wh]) -> Bool {
     }
 }
 
+pub spec fn is_met(asks: [Ask], shares: [Wh]) -> Bool {
+  shares.size == asks.size and every i in 0..asks.size { shares[i] == asks[i].wh }
+}
+
 // Returns each ask's share of `pool`. Odd watt-hours go to the first asks that are due one.
 pub fn divide(pool: Size, asks: [Ask]) -> List<Wh> {
   require pool <= total_asked(asks)
 
   claim result.sum() == pool
   claim is_fair(asks, result)
+  claim if pool == total_asked(asks) { is_met(asks, result) }
 
   level = highest_fitting(0, top_level, level => total_at(asks, level) <= pool)
   var shares = List<Wh>(), odd_wh = pool - total_at(asks, level)

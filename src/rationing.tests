@@ -1,0 +1,34 @@
+import ./battery { Battery }
+import ./supply { Supply }
+
+// There are 300 Wh to spare, until the sun shines.
+fn rationed(solar_wh: List<Wh>, asks: [List<Wh>], inverter_w: Wh = 1000) -> Shares {
+  battery = Battery { capacity_wh: 1000, charge_wh: 500, reserve_wh: 200 }
+  var budget = Budget.new(Supply { battery, inverter_w, solar_wh })
+  ration(edit budget, asks.map(row => row.map(wh => Ask { wh, weight: 1 })))
+}
+
+test "when there's enough, everyone gets what they ask" {
+  expect rationed([0, 0], [[100, 50], [0, 150]]) == [[100, 50], [0, 150]]
+}
+
+test "a shortage is spread over the night" {
+  expect rationed([0, 0, 0], [[200, 200], [200, 200], [200, 200]]) == [[50, 50], [50, 50], [50, 50]]
+}
+
+test "a huge ask in one hour takes nothing from another" {
+  expect rationed([0, 0], [[1_000_000, 0], [0, 200]]) == [[150, 0], [0, 150]]
+}
+
+test "the night's shortage doesn't hold down the sunny hours after it" {
+  expect rationed([0, 900], [[400, 400], [400, 400]]) == [[150, 150], [400, 400]]
+}
+
+test "an hour at the inverter's limit leaves more for the others" {
+  expect rationed([0, 0], [[200, 200, 200], [200, 0, 0]], inverter_w: 180)
+    == [[60, 60, 60], [120, 0, 0]]
+}
+
+test "the last watt-hours are handed out" {
+  expect rationed([0], [List<Wh>.filled(7, 99)]) == [[43, 43, 43, 43, 43, 43, 42]]
+}
