@@ -1,0 +1,68 @@
+// Finds the sunniest hours for a flexible job, such as milling.
+import ./battery { Wh }
+import ./budget { Budget }
+
+pub type HourCount = Size where it >= 1
+
+// A job draws steady power for some hours in a row.
+pub data Job {
+  name: Text,
+  watts: Wh,
+  hours: HourCount,
+  may_run: List<Bool>,  // for each hour of the plan
+}
+
+pub fn Job.may_start(self, start: Size) -> Bool {
+  claim result
+    == (start + @hours <= @may_run.size and every hour in start..start + @hours { @may_run[hour] })
+
+  start + @hours <= @may_run.size and @may_run[start..start + @hours].all(is_open => is_open)
+}
+
+pub fn Job.possible_starts(self) -> List<Size> {
+  List<Size>.filled_by(@may_run.size, hour => hour).filter(start => @may_start(start))
+}
+
+// What the job uses in one hour, if it begins at `start`.
+pub fn Job.wh_at(self, start: Size, hour: Int) -> Wh {
+  if start <= hour < start + @hours { @watts } else { 0 }
+}
+
+fn Job.load_from(self, start: Size) -> List<Int> {
+  claim result.size == @may_run.size and every hour, wh in result { wh == @wh_at(start, hour) }
+
+  List.filled_by(@may_run.size, hour => Int(@wh_at(start, hour)))
+}
+
+// Grants the whole job at its sunniest safe start, and returns that hour. If it has none, this
+// grants nothing.
+pub fn place(edit budget: Budget, job: Job) -> Size? {
+  require job.may_run.size == budget.load.size
+
+  claim budget.extends(old budget) and budget.carry_over == old budget.carry_over
+  claim if result is some(start) {
+    job.may_start(start)
+      and every hour, wh in budget.load { wh == old budget.load[hour] + job.wh_at(start, hour) }
+  } else {
+    budget.load == old budget.load
+  }
+
+  start = try job.possible_starts()
+    .filter(start => budget.has_room(job.load_from(start)))
+    .max_by(start => sunshine(budget, job, start))
+  if not budget.grant_all(job.load_from(start)) { panic("that start was found to fit") }
+  start
+}
+
+// How much of the job the sun would supply directly, and then, to break ties, how much sun those
+// hours have to spare.
+fn sunshine(budget: Budget, job: Job, start: Size) -> (Int, Int) {
+  var supplied = 0, spare = 0
+  for hour in start..start + job.hours {
+    unused = max(budget.supply.solar_wh[hour] - budget.load[hour], 0)
+    supplied += min(unused, job.watts)
+    spare += unused
+  }
+
+  (supplied, spare)
+}
