@@ -26,11 +26,7 @@ pub fn Budget.new(supply: Supply) -> Budget {
   Budget { supply, load, carry_over: 0 }
 }
 
-// Not one more watt-hour fits in this hour.
-pub spec fn Budget.is_full(self, hour: Int) -> Bool {
-  not (0 <= hour < @load.size
-    and @supply.is_safe(@load.with_item_at(hour, @load[hour] + 1), @carry_over))
-}
+pub spec fn Budget.is_full(self, hour: Int) -> Bool { @supply.is_full(@load, hour, @carry_over) }
 
 // This budget holds all that an earlier one promised.
 pub spec fn Budget.extends(self, earlier: Budget) -> Bool {

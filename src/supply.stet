@@ -33,6 +33,11 @@ pub spec fn Supply.is_safe(self, load: [Int], carry_over: Int) -> Bool {
     and @charge_after(load, load.size) >= carry_over
 }
 
+// Not one more watt-hour fits in this hour.
+pub spec fn Supply.is_full(self, load: [Int], hour: Int, carry_over: Int) -> Bool {
+  not (0 <= hour < load.size and @is_safe(load.with_item_at(hour, load[hour] + 1), carry_over))
+}
+
 // Returns each hour's accounts, or none if the load would pass the inverter's limit or the floor.
 pub fn Supply.run(self, load: [Int]) -> List<Flow>? {
   require load.size == @solar_wh.size

@@ -1,0 +1,108 @@
+// The library's entry point. It grants one kind of use at a time, over the whole forecast, from the
+// most important to the least.
+import ./battery { Flow, Wh }
+import ./budget { Budget, stays_full }
+import ./promises
+import ./rationing { Asks, ration }
+import ./shares { Ask }
+import ./village { Meter, Village }
+
+// What one meter may use in one hour, by purpose.
+pub data Allowance { essential: Size, basic: Size, extra: Size }
+
+pub data Plan {
+  allowances: List<List<Allowance>>,  // a row for each hour, with an item for each meter
+  flows: List<Flow>,                  // each hour's accounts, if every allowance is used in full
+}
+
+pub fn Allowance.total(self) -> Size { @essential + @basic + @extra }
+
+pub fn plan(village: Village) -> Plan {
+  claim village.supply.is_safe(promises.whole_load(result), promises.carry_over(village, result))
+  claim village.supply.is_account_of(result.flows, promises.whole_load(result))
+  claim promises.clinics_come_first(village, result)
+  claim promises.essentials_come_first(village, result)
+  claim promises.basics_come_next(village, result)
+  claim promises.extras_get_the_rest(village, result)
+  claim promises.extras_favor_those_cut(village, result)
+
+  var budget = Budget.new(village.supply)
+  clinic = ration(edit budget, asks(village, :clinic))
+  spec after_clinics = budget
+  others = ration(edit budget, asks(village, :other_essential))
+  spec after_essentials = budget
+  budget.hold_back(village.carry_over_wh)
+  basic = ration(edit budget, asks(village, :basic))
+  spec after_basics = budget
+  extra = ration(edit budget, asks(village, :extra))
+
+  allowances = List.filled_by(village.supply.hours(), hour => {
+    side_by_side(clinic[hour], others[hour], basic[hour], extra[hour])
+  })
+
+  flows = village.supply.run(budget.load) else panic("a budget's load is safe")
+  made = Plan { allowances, flows }
+
+  proof stays_full(after_clinics, after_essentials)
+  prove promises.has_every_allowance(village, made)
+  prove promises.whole_load(made) == budget.load
+  prove promises.lifeline_load(made) == after_basics.load
+  prove promises.essential_load(made) == after_essentials.load
+  prove every hour, row in made.allowances {
+    promises.clinic_total(village.meters, row) == clinic[hour].sum()
+  } by {
+    clinic_total_is(village.meters, row, clinic[hour])
+  }
+
+  prove promises.clinic_load(village, made) == after_clinics.load
+  made
+}
+
+type Tier = clinic | other_essential | basic | extra
+
+fn asks(village: Village, tier: Tier) -> Asks {
+  List.filled_by(
+    village.supply.hours(),
+    hour => village.meters.map(meter => ask(village, tier, meter, hour)),
+  )
+}
+
+// Past cuts only count toward the extras. Essentials and basic allowances are shared equally.
+fn ask(village: Village, tier: Tier, meter: Meter, hour: Size) -> Ask {
+  essential = meter.essential_wh[hour]
+  match tier {
+    :clinic => Ask { wh: if meter.kind == :clinic { essential } else { 0 }, weight: 1 }
+    :other_essential => Ask { wh: if meter.kind == :clinic { 0 } else { essential }, weight: 1 }
+    :basic => Ask { wh: village.basic_due(meter, hour), weight: 1 }
+    :extra => Ask { wh: meter.extra_wh[hour], weight: 1 + meter.days_cut }
+  }
+}
+
+fn side_by_side(clinic: [Wh], others: [Wh], basic: [Wh], extra: [Wh]) -> List<Allowance> {
+  require clinic.size == others.size == basic.size == extra.size
+
+  claim result.size == clinic.size
+  claim every i, a in result {
+    a.essential == clinic[i] + others[i] and a.basic == basic[i] and a.extra == extra[i]
+  }
+
+  claim result.sum(a => a.essential) == clinic.sum() + others.sum()
+  claim result.sum(a => a.essential + a.basic) == clinic.sum() + others.sum() + basic.sum()
+  claim result.sum(a => a.essential + a.basic + a.extra)
+    == clinic.sum() + others.sum() + basic.sum() + extra.sum()
+
+  List.filled_by(clinic.size, i => Allowance {
+    essential: clinic[i] + others[i],
+    basic: basic[i],
+    extra: extra[i],
+  })
+}
+
+proof fn clinic_total_is(meters: [Meter], row: [Allowance], granted: [Wh]) {
+  require meters.size == row.size == granted.size
+  require every i, meter in meters {
+    granted[i] == if meter.kind == :clinic { row[i].essential } else { 0 }
+  }
+
+  claim promises.clinic_total(meters, row) == granted.sum()
+}

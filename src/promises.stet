@@ -1,0 +1,132 @@
+// What a plan promises, in terms of the allowances that it hands out. `planner.plan` claims each
+// of these. None of this runs.
+import ./planner { Allowance, Plan }
+import ./supply { Supply }
+import ./village { Meter, Village }
+
+// What the meters may use in each hour: in all, for essentials, for essentials and basic
+// allowances, and for the clinics' essentials.
+pub spec fn whole_load(plan: Plan) -> [Int] {
+  plan.allowances.map(row => row.sum(a => a.essential + a.basic + a.extra))
+}
+
+pub spec fn essential_load(plan: Plan) -> [Int] {
+  plan.allowances.map(row => row.sum(a => a.essential))
+}
+
+pub spec fn lifeline_load(plan: Plan) -> [Int] {
+  plan.allowances.map(row => row.sum(a => a.essential + a.basic))
+}
+
+pub spec fn clinic_load(village: Village, plan: Plan) -> [Int] {
+  plan.allowances.map(row => clinic_total(village.meters, row))
+}
+
+pub spec fn clinic_total(meters: [Meter], row: [Allowance]) -> Int {
+  range_list(0, row.size)
+    .sum(i => if meters.get(i)?.kind == :clinic { row.get(i)?.essential else 0 } else { 0 })
+}
+
+pub spec fn has_every_allowance(village: Village, plan: Plan) -> Bool {
+  plan.allowances.size == village.supply.solar_wh.size
+    and every row in plan.allowances { row.size == village.meters.size }
+}
+
+// An essential is only cut if one more watt-hour for it would be unsafe even with every optional
+// use switched off.
+pub spec fn essentials_come_first(village: Village, plan: Plan) -> Bool {
+  has_every_allowance(village, plan) and every hour, row in plan.allowances {
+    every i, meter in village.meters {
+      is_met_or_full(
+        village.supply,
+        row[i].essential,
+        meter.essential_wh[hour],
+        essential_load(plan),
+        hour,
+        0,
+      )
+    }
+  }
+}
+
+// A clinic's essential is only cut if it wouldn't fit even with all but the clinics switched off.
+pub spec fn clinics_come_first(village: Village, plan: Plan) -> Bool {
+  has_every_allowance(village, plan) and every hour, row in plan.allowances {
+    every i, meter in village.meters {
+      meter.kind != :clinic
+        or is_met_or_full(
+          village.supply,
+          row[i].essential,
+          meter.essential_wh[hour],
+          clinic_load(village, plan),
+          hour,
+          0,
+        )
+    }
+  }
+}
+
+// The operator's carry-over, or as much of it as the essentials leave.
+pub spec fn carry_over(village: Village, plan: Plan) -> Int {
+  min(
+    village.carry_over_wh,
+    village.supply.charge_after(essential_load(plan), plan.allowances.size),
+  )
+}
+
+// A home's basic allowance is only cut if it wouldn't fit even with no jobs and no extras.
+pub spec fn basics_come_next(village: Village, plan: Plan) -> Bool {
+  has_every_allowance(village, plan) and every hour, row in plan.allowances {
+    every i, meter in village.meters {
+      due = if meter.kind == :home { village.basic_wh[hour] } else { 0 }
+      is_met_or_full(
+        village.supply,
+        row[i].basic,
+        due,
+        lifeline_load(plan),
+        hour,
+        carry_over(village, plan),
+      )
+    }
+  }
+}
+
+// An extra is only cut if one more watt-hour for it would be unsafe.
+pub spec fn extras_get_the_rest(village: Village, plan: Plan) -> Bool {
+  has_every_allowance(village, plan) and every hour, row in plan.allowances {
+    every i, meter in village.meters {
+      is_met_or_full(
+        village.supply,
+        row[i].extra,
+        meter.extra_wh[hour],
+        whole_load(plan),
+        hour,
+        carry_over(village, plan),
+      )
+    }
+  }
+}
+
+// A meter that goes short of extras in an hour has as much for each of its shares as any other,
+// apart from rounding by 1 Wh. It has one share, and one more for each day that it was cut.
+pub spec fn extras_favor_those_cut(village: Village, plan: Plan) -> Bool {
+  has_every_allowance(village, plan) and every hour, row in plan.allowances {
+    every i, meter in village.meters {
+      every j, other in village.meters {
+        row[i].extra == meter.extra_wh[hour]
+          or (row[i].extra + 1) * (1 + other.days_cut) > (row[j].extra - 1) * (1 + meter.days_cut)
+      }
+    }
+  }
+}
+
+pub spec fn is_met_or_full(
+  supply: Supply,
+  granted: Int,
+  asked: Int,
+  load: [Int],
+  hour: Int,
+  carry: Int,
+) -> Bool {
+  granted == asked or (granted < asked and supply.is_full(load, hour, carry))
+}
