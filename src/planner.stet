@@ -1,6 +1,7 @@
 // The library's entry point. It grants one kind of use at a time, over the whole forecast, from the
 // most important to the least.
 import ./battery { Flow, Wh }
+import ./bookings { Booking, book_jobs, job_shares }
 import ./budget { Budget, stays_full }
 import ./promises
 import ./rationing { Asks, ration }
@@ -8,14 +9,15 @@ import ./shares { Ask }
 import ./village { Meter, Village }
 
 // What one meter may use in one hour, by purpose.
-pub data Allowance { essential: Size, basic: Size, extra: Size }
+pub data Allowance { essential: Size, basic: Size, job: Size, extra: Size }
 
 pub data Plan {
   allowances: List<List<Allowance>>,  // a row for each hour, with an item for each meter
   flows: List<Flow>,                  // each hour's accounts, if every allowance is used in full
+  bookings: List<Booking>,
 }
 
-pub fn Allowance.total(self) -> Size { @essential + @basic + @extra }
+pub fn Allowance.total(self) -> Size { @essential + @basic + @job + @extra }
 
 pub fn plan(village: Village) -> Plan {
   claim village.supply.is_safe(promises.whole_load(result), promises.carry_over(village, result))
@@ -23,6 +25,7 @@ pub fn plan(village: Village) -> Plan {
   claim promises.clinics_come_first(village, result)
   claim promises.essentials_come_first(village, result)
   claim promises.basics_come_next(village, result)
+  claim promises.jobs_run_whole(result)
   claim promises.extras_get_the_rest(village, result)
   claim promises.extras_favor_those_cut(village, result)
 
@@ -34,14 +37,16 @@ pub fn plan(village: Village) -> Plan {
   budget.hold_back(village.carry_over_wh)
   basic = ration(edit budget, asks(village, :basic))
   spec after_basics = budget
+  bookings = book_jobs(edit budget, village.meters)
   extra = ration(edit budget, asks(village, :extra))
 
   allowances = List.filled_by(village.supply.hours(), hour => {
-    side_by_side(clinic[hour], others[hour], basic[hour], extra[hour])
+    jobs = job_shares(bookings, village.meters.size, hour)
+    side_by_side(clinic[hour], others[hour], basic[hour], jobs, extra[hour])
   })
 
   flows = village.supply.run(budget.load) else panic("a budget's load is safe")
-  made = Plan { allowances, flows }
+  made = Plan { allowances, flows, bookings }
 
   proof stays_full(after_clinics, after_essentials)
   prove promises.has_every_allowance(village, made)
@@ -78,22 +83,32 @@ fn ask(village: Village, tier: Tier, meter: Meter, hour: Size) -> Ask {
   }
 }
 
-fn side_by_side(clinic: [Wh], others: [Wh], basic: [Wh], extra: [Wh]) -> List<Allowance> {
-  require clinic.size == others.size == basic.size == extra.size
+fn side_by_side(
+  clinic: [Wh],
+  others: [Wh],
+  basic: [Wh],
+  jobs: [Size],
+  extra: [Wh],
+) -> List<Allowance> {
+  require clinic.size == others.size == basic.size == jobs.size == extra.size
 
   claim result.size == clinic.size
   claim every i, a in result {
-    a.essential == clinic[i] + others[i] and a.basic == basic[i] and a.extra == extra[i]
+    a.essential == clinic[i] + others[i]
+      and a.basic == basic[i]
+      and a.job == jobs[i]
+      and a.extra == extra[i]
   }
 
   claim result.sum(a => a.essential) == clinic.sum() + others.sum()
   claim result.sum(a => a.essential + a.basic) == clinic.sum() + others.sum() + basic.sum()
-  claim result.sum(a => a.essential + a.basic + a.extra)
-    == clinic.sum() + others.sum() + basic.sum() + extra.sum()
+  claim result.sum(a => a.essential + a.basic + a.job + a.extra)
+    == clinic.sum() + others.sum() + basic.sum() + jobs.sum() + extra.sum()
 
   List.filled_by(clinic.size, i => Allowance {
     essential: clinic[i] + others[i],
     basic: basic[i],
+    job: jobs[i],
     extra: extra[i],
   })
 }

@@ -1,4 +1,5 @@
 import ./battery { Battery }
+import ./jobs { Job }
 import ./supply { Supply }
 import ./village { DaysCut, Kind }
 
@@ -72,4 +73,30 @@ test "only essentials may use the carry-over" {
 
 test "a village with no meters just charges its battery" {
   expect plan(village(0, [])).flows.map(flow => flow.closing) == [200, 200, 1000]
+}
+
+// A shop with a job of one hour. `window` has a # for each hour in which it may run.
+fn milling(watts: Wh, window: Str, days_cut: DaysCut = 0) -> Meter {
+  job = Job { name: "mill", watts, hours: 1, may_run: window.bytes.map(mark => mark == '#') }
+  Meter { ..wanting(:shop, nothing, days_cut), jobs: [job] }
+}
+
+test "a job moves into the sun, and comes before extras" {
+  meters = [wanting(:home, [0, 0, 800]), milling(700, "###")]
+  expect allowed(village(0, meters)) == [[0, 0, 100], [0, 0, 700]]
+}
+
+test "a job waits for essentials and basic allowances, and extras get what it can't use" {
+  meters = [milling(700, "###"), needing(:shop, [0, 0, 60]), wanting(:home, [0, 0, 500])]
+  expect allowed(village(0, meters, basic_wh: [0, 0, 41])) == [[0, 0, 0], [0, 0, 60], [0, 0, 541]]
+}
+
+test "when only one job fits, it's that of whoever was cut most" {
+  meters = [milling(700, "..#"), milling(700, "###", days_cut: 1)]
+  expect allowed(village(0, meters)) == [[0, 0, 0], [0, 0, 700]]
+}
+
+test "a job that could run at any time leaves room for one that can't" {
+  meters = [milling(700, "###"), milling(700, "..#")]
+  expect allowed(village(700, meters)) == [[700, 0, 0], [0, 0, 700]]
 }

@@ -7,7 +7,7 @@ import ./village { Meter, Village }
 // What the meters may use in each hour: in all, for essentials, for essentials and basic
 // allowances, and for the clinics' essentials.
 pub spec fn whole_load(plan: Plan) -> [Int] {
-  plan.allowances.map(row => row.sum(a => a.essential + a.basic + a.extra))
+  plan.allowances.map(row => row.sum(a => a.essential + a.basic + a.job + a.extra))
 }
 
 pub spec fn essential_load(plan: Plan) -> [Int] {
@@ -89,6 +89,19 @@ pub spec fn basics_come_next(village: Village, plan: Plan) -> Bool {
       )
     }
   }
+}
+
+// A meter's allowances for jobs are exactly what its booked jobs use, from start to finish, and
+// each of those lies within its window.
+pub spec fn jobs_run_whole(plan: Plan) -> Bool {
+  (every booking in plan.bookings {
+    if booking.start is some(start) { booking.job.may_start(start) }
+  })
+    and every hour, row in plan.allowances {
+      every i, allowance in row {
+        allowance.job == plan.bookings.sum(b => if b.meter == i { b.wh_at(hour) } else { 0 })
+      }
+    }
 }
 
 // An extra is only cut if one more watt-hour for it would be unsafe.

@@ -1,5 +1,6 @@
 // What the operator knows in the afternoon. Every list has an item for each hour of the forecast.
 import ./battery { Wh }
+import ./jobs { Job }
 import ./supply { Supply }
 
 pub type Kind = clinic | shop | home
@@ -12,6 +13,7 @@ pub data Meter {
   days_cut: DaysCut = 0,  // on how many of the last seven days it went short
   essential_wh: List<Wh>,
   extra_wh: List<Wh>,  // wanted on top of its essentials and any basic allowance
+  jobs: List<Job> = [],
 }
 
 pub data Village {
@@ -24,7 +26,9 @@ pub data Village {
       and meters.all(meter => meter.covers(supply.solar_wh.size)), "needs a figure for each hour"
 
 pub fn Meter.covers(self, hours: Size) -> Bool {
-  @essential_wh.size == hours and @extra_wh.size == hours
+  @essential_wh.size == hours
+    and @extra_wh.size == hours
+    and @jobs.all(job => job.may_run.size == hours)
 }
 
 pub fn Village.basic_due(self, meter: Meter, hour: Size) -> Wh {
