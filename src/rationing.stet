@@ -3,7 +3,7 @@
 import ./battery { Wh }
 import ./budget { Budget, stays_full }
 import ./search { highest_fitting }
-import ./shares { Ask, divide, is_fair, is_met, top_level, total_asked, total_at }
+import ./shares { Ask, divide, is_fair, is_met, top_level, total_at }
 
 // A row for each hour, with an item for each meter.
 pub type Asks = List<List<Ask>>
@@ -20,66 +20,65 @@ pub fn ration(edit budget: Budget, asks: Asks) -> Shares {
   // Nobody goes short while there's energy for them.
   claim every hour, row in result { is_met(asks[hour], row) or budget.is_full(hour) }
 
-  pools = level_pools(budget, asks)
-  if not budget.grant_all(pools) { panic("the pools were found to fit") }
-
-  // An hour may have room for part of one more step, which this hands out.
-  var shares = Shares()
-  for hour, row in asks {
-    invariant shares.size == hour
-    invariant budget.extends(old budget) and budget.carry_over == old budget.carry_over
-    invariant every later in hour..asks.size {
-      budget.load[later] == old budget.load[later] + pools[later]
-    }
-
-    invariant every done, given in shares {
-      budget.load[done] == old budget.load[done] + given.sum()
-    }
-
-    invariant every done, given in shares { is_fair(asks[done], given) }
-    invariant every done, given in shares { is_met(asks[done], given) or budget.is_full(done) }
-
-    spec before = budget
-    pool = pools[hour] + budget.grant_up_to(hour, total_asked(row) - pools[hour])
-    proof stays_full(before, budget)
-    shares.push(divide(pool, row))
-  }
-
-  shares
+  pools = grant_pools(edit budget, asks)
+  List.filled_by(asks.size, hour => divide(pools[hour], asks[hour]))
 }
 
-// Returns what each hour uses at the highest level that it reaches.
-fn level_pools(budget: Budget, asks: Asks) -> List<Size> {
-  claim result.size == asks.size
+// Returns how much it granted to each hour.
+fn grant_pools(edit budget: Budget, asks: Asks) -> List<Size> {
+  require asks.size == budget.load.size
 
-  var pools = List<Size>.filled(asks.size, 0), level: Size = 0
-  var rising = List<Size>.filled_by(asks.size, hour => hour)
-  while not rising.is_empty() {
-    level =
-      highest_fitting(level, top_level, next => budget.has_room(raised(pools, asks, rising, next)))
-    pools = raised(pools, asks, rising, level)
-    if level == top_level { break }
+  spec start = old budget
+  claim has_added(start, budget, result)
+  claim every hour, pool in result {
+    pool == asks[hour].sum(ask => ask.wh) or budget.is_full(hour)
+  }
 
-    // They can't all take the next step, so at least one hour stops here.
+  var pools = List<Size>.filled(asks.size, 0), is_rising = List.filled(asks.size, true)
+  var level: Size = 0
+  loop {
+    invariant has_added(start, budget, pools) and is_rising.size == asks.size
+    invariant every hour in 0..asks.size { is_rising[hour] or budget.is_full(hour) }
+
+    level = highest_fitting(
+      level,
+      top_level,
+      next => budget.has_room(steps_to(next, asks, pools, is_rising)),
+    )
+    steps = steps_to(level, asks, pools, is_rising)
+    spec before_steps = budget
+    if not budget.grant_all(steps) { panic("that level was found to fit") }
+    proof stays_full(before_steps, budget)
+    pools = List<Size>.filled_by(asks.size, hour => pools[hour] + steps[hour])
+    if level == top_level { return pools }
+
+    // The hours can't all reach the next level, so at least one stops here, with what fits.
     level += 1
-    var still_rising = List<Size>()
-    for hour in rising {
-      higher = raised(pools, asks, [hour], level)
-      if budget.has_room(higher) {
-        pools = higher
-        still_rising.push(hour)
-      }
+    for hour, step in steps_to(level, asks, pools, is_rising) {
+      invariant has_added(start, budget, pools) and is_rising.size == asks.size
+      invariant every each in 0..asks.size { is_rising[each] or budget.is_full(each) }
+
+      spec before_step = budget
+      granted = budget.grant_up_to(hour, step)
+      proof stays_full(before_step, budget)
+      pools[hour] += granted
+      if granted < step { is_rising[hour] = false }
     }
-
-    rising = still_rising
   }
-
-  pools
 }
 
-fn raised(take pools: List<Size>, asks: Asks, hours: [Size], level: Size) -> List<Size> {
-  claim result.size == (old pools).size
+// What each hour that is still rising lacks to reach a level.
+fn steps_to(level: Size, asks: Asks, pools: [Size], is_rising: [Bool]) -> List<Size> {
+  List<Size>.filled_by(asks.size, hour => if is_rising[hour] {
+    total_at(asks[hour], level) - pools[hour]
+  } else {
+    0
+  })
+}
 
-  for hour in hours { pools[hour] = total_at(asks[hour], level) }
-  pools
+spec fn has_added(start: Budget, budget: Budget, pools: [Size]) -> Bool {
+  budget.extends(start)
+    and budget.carry_over == start.carry_over
+    and pools.size == start.load.size
+    and every hour, pool in pools { budget.load[hour] == start.load[hour] + pool }
 }

@@ -32,3 +32,7 @@ test "an hour at the inverter's limit leaves more for the others" {
 test "the last watt-hours are handed out" {
   expect rationed([0], [List<Wh>.filled(7, 99)]) == [[43, 43, 43, 43, 43, 43, 42]]
 }
+
+test "a busy hour's last watt-hours aren't passed on to a quiet hour" {
+  expect rationed([0, 0], [List<Wh>.filled(7, 99), [99]]) == [[38, 38, 38, 38, 37, 37, 37], [37]]
+}

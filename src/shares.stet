@@ -15,11 +15,12 @@ fn Ask.share_at(self, level: Size) -> Wh { min(@wh, level * @weight / max_weight
 
 pub fn total_at(asks: [Ask], level: Size) -> Size {
   claim result == asks.sum(ask => ask.share_at(level))
+  claim if level == top_level { result == asks.sum(ask => ask.wh) }
 
   asks.sum(ask => Int(ask.share_at(level)))
 }
 
-pub fn total_asked(asks: [Ask]) -> Size {
+fn total_asked(asks: [Ask]) -> Size {
   claim result == asks.sum(ask => ask.wh)
 
   asks.sum(ask => Int(ask.wh))
