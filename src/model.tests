@@ -1,0 +1,195 @@
+// Compares the planner with a slow model that deals out one watt-hour at a time. The model is
+// written from the rules in README.md, and calls none of the planner's code.
+import random
+import ./battery { Battery, Wh }
+import ./jobs { Job }
+import ./planner { plan }
+import ./supply { Supply }
+import ./village { Kind, Meter, Village }
+
+type Table = List<List<Int>>  // by hour and then by meter
+
+type Model { village: Village, allowed: Table, carry_over: Int = 0 }
+
+// The charge at the end of each hour.
+fn Model.charges(self, load: [Int]) -> List<Int> {
+  battery = @village.supply.battery
+  var charge: Int = battery.charge_wh, charges = List<Int>()
+  for hour, solar in @village.supply.solar_wh {
+    charge -= min(charge, battery.standing_loss_w)
+    var drawn = 0, stored = 0
+    while drawn * (100 - battery.discharge_loss_percent) < (load[hour] - solar) * 100 { drawn += 1 }
+    while (stored + 1) * 100 <= (solar - load[hour]) * (100 - battery.charge_loss_percent) {
+      stored += 1
+    }
+
+    charge = min(charge + stored - drawn, battery.capacity_wh)
+    charges.push(charge)
+  }
+
+  charges
+}
+
+fn Model.load(self) -> List<Int> { @allowed.map(row => row.sum()) }
+
+fn Model.final_charge(self) -> Int {
+  @charges(@load()).last() else @village.supply.battery.charge_wh
+}
+
+fn Model.is_safe(self) -> Bool {
+  load = @load()
+  idle = @charges(load.map(_ => 0))
+  for hour, charge in @charges(load) {
+    if load[hour] > @village.supply.inverter_w { return false }
+    if charge < @village.supply.battery.reserve_wh and charge < idle[hour] { return false }
+  }
+
+  @final_charge() >= @carry_over
+}
+
+// A meter with n shares is offered a watt-hour in n of every 8 rounds, in each hour.
+fn Model.deal(edit self, asked: fn(Meter, Int) -> Int, shares: fn(Meter) -> Int) {
+  meters = copy @village.meters
+  for round in 1..=8 * most_asked {
+    for hour in 0..@allowed.size {
+      for i, meter in meters {
+        offered = round * shares(meter) / 8
+        if offered == (round - 1) * shares(meter) / 8 or offered > asked(meter, hour) { continue }
+        @allowed[hour][i] += 1
+        if not @is_safe() { @allowed[hour][i] -= 1 }
+      }
+    }
+  }
+}
+
+fn starts(job: Job) -> List<Int> {
+  var found = List<Int>(), open_hours = 0
+  for hour, is_open in job.may_run {
+    open_hours = if is_open { open_hours + 1 } else { 0 }
+    if open_hours >= job.hours { found.push(hour + 1 - job.hours) }
+  }
+
+  found
+}
+
+fn Model.book(edit self, meter: Int, job: Job) -> Int? {
+  load = @load()
+  var best: Int? = none, best_sun = (-1, -1), best_table = @allowed
+  for start in starts(job) {
+    var trial = copy self, direct = 0, spare = 0
+    for hour in start..start + job.hours {
+      trial.allowed[hour][meter] += job.watts
+      spare += max(@village.supply.solar_wh[hour] - load[hour], 0)
+      direct += (@village.supply.solar_wh[hour] - load[hour]).clamp(0, job.watts)
+    }
+
+    if trial.is_safe() and (direct, spare) > best_sun {
+      best = start
+      best_sun = (direct, spare)
+      best_table = trial.allowed
+    }
+  }
+
+  @allowed = best_table
+  best
+}
+
+// Returns the allowances, and each job's meter and start.
+fn modeled(village: Village) -> (Table, List<(Int, Int?)>) {
+  var model = Model { village, allowed: village.basic_wh.map(_ => village.meters.map(_ => 0)) }
+  model.deal(
+    (meter, hour) => if meter.kind == :clinic { meter.essential_wh[hour] } else { 0 },
+    _ => 1,
+  )
+  model.deal(
+    (meter, hour) => if meter.kind != :clinic { meter.essential_wh[hour] } else { 0 },
+    _ => 1,
+  )
+  model.carry_over = min(village.carry_over_wh, model.final_charge())
+  model.deal((meter, hour) => if meter.kind == :home { village.basic_wh[hour] } else { 0 }, _ => 1)
+
+  var booked = List<(Int, Int?)>()
+  for days_cut in reverse 0..8 {
+    for choices in 0..=village.basic_wh.size {
+      for i, meter in village.meters {
+        for job in meter.jobs {
+          if meter.days_cut == days_cut and starts(job).size == choices {
+            booked.push((i, model.book(i, job)))
+          }
+        }
+      }
+    }
+  }
+
+  model.deal((meter, hour) => meter.extra_wh[hour], meter => 1 + meter.days_cut)
+  (model.allowed, booked)
+}
+
+const most_asked = 12
+
+// About half of the figures are zero.
+fn some_figures(edit rng: random.Rng, hours: Size, most: Wh) -> List<Wh> {
+  List<Wh>.filled_by(hours, _ => rng.below(2) * rng.below(most + 1))
+}
+
+// The sizes are chosen so that the energy may run out at any kind of use.
+fn small_village(seed: u32) -> Village {
+  var rng = random.new(seed), meters = List<Meter>()
+  hours = 1 + rng.below(5)
+  for _ in 0..1 + rng.below(4) {
+    meters.push(Meter {
+      name: "meter",
+      kind: Kind.all[rng.below(3)],
+      days_cut: rng.below(2) * rng.below(8),
+      essential_wh: some_figures(edit rng, hours, 6),
+      extra_wh: some_figures(edit rng, hours, most_asked),
+      jobs: List.filled_by(rng.below(3), _ => Job {
+        name: "job",
+        watts: rng.below(12),
+        hours: 1 + rng.below(2),
+        may_run: List.filled_by(hours, _ => rng.below(4) > 0),
+      }),
+    })
+  }
+
+  capacity_wh = rng.below(120)
+  battery = Battery {
+    capacity_wh,
+    charge_wh: rng.below(capacity_wh + 1),
+    reserve_wh: rng.below(capacity_wh / 3 + 1),
+    charge_loss_percent: rng.below(40),
+    discharge_loss_percent: rng.below(40),
+    standing_loss_w: rng.below(3),
+  }
+
+  Village {
+    supply: Supply {
+      battery,
+      inverter_w: rng.below(40),
+      solar_wh: some_figures(edit rng, hours, 50),
+    },
+    basic_wh: some_figures(edit rng, hours, 6),
+    carry_over_wh: rng.below(2) * rng.below(40),
+    meters,
+  }
+}
+
+test "the plan is the one that dealing a watt-hour at a time gives" (seed: u32) {
+  village = small_village(seed)
+  made = plan(village)
+  (allowed, booked) = modeled(village)
+  expect made.allowances.map(row => row.map(allowance => Int(allowance.total()))) == allowed
+  expect made.bookings.map(b => (Int(b.meter), b.start.map(start => Int(start)))) == booked
+
+  model = Model { village, allowed }
+  expect made.flows.map(flow => Int(flow.closing)) == model.charges(model.load())
+}
+
+test "essentials get the same with every optional request withdrawn" (seed: u32) {
+  village = small_village(seed)
+  nothing = List<Wh>.filled(village.basic_wh.size, 0)
+  meters = village.meters.map(meter => Meter { ..meter, extra_wh: nothing, jobs: [] })
+  bare = Village { ..village, basic_wh: nothing, carry_over_wh: 0, meters }
+  expect plan(village).allowances.map(row => row.map(allowance => allowance.essential))
+    == plan(bare).allowances.map(row => row.map(allowance => allowance.total()))
+}
