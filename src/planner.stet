@@ -3,6 +3,7 @@
 import ./battery { Flow, Wh }
 import ./bookings { Booking, book_jobs, job_shares }
 import ./budget { Budget, stays_full }
+import ./harms
 import ./promises
 import ./rationing { Asks, ration }
 import ./shares { Ask }
@@ -28,6 +29,8 @@ pub fn plan(village: Village) -> Plan {
   claim promises.jobs_run_whole(result)
   claim promises.extras_get_the_rest(village, result)
   claim promises.extras_favor_those_cut(village, result)
+  claim harms.battery_is_never_run_down(village.supply.battery, result)
+  claim harms.no_essential_goes_without(village, result)
 
   var budget = Budget.new(village.supply)
   clinic = ration(edit budget, asks(village, :clinic))
@@ -60,6 +63,8 @@ pub fn plan(village: Village) -> Plan {
   }
 
   prove promises.clinic_load(village, made) == after_clinics.load
+  proof harms.safe_load_spares_battery(village.supply, made, budget.load, budget.carry_over)
+  proof harms.first_place_is_enough(village, made)
   made
 }
 
