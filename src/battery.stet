@@ -12,9 +12,9 @@ pub data Battery {
   capacity_wh: Wh,
   charge_wh: Wh,  // when the plan starts
   reserve_wh: Wh,
-  charge_loss_percent: LossPercent = 0,     // of what is sent to the battery
-  discharge_loss_percent: LossPercent = 0,  // of what is drawn from it
-  standing_loss_w: Wh = 0,                  // lost in every hour, while there's any charge to lose
+  charge_loss_percent: LossPercent,     // of what is sent to the battery
+  discharge_loss_percent: LossPercent,  // of what is drawn from it
+  standing_loss_w: Wh,                  // lost in every hour, while there's any charge to lose
 }
   where charge_wh <= capacity_wh, "has more charge than capacity",
     reserve_wh <= capacity_wh, "has a reserve above its capacity"

@@ -1,8 +1,8 @@
-import ./battery { Battery }
+import ./helpers { ideal_battery }
 
 // There are 500 Wh to spare through two dark hours, and then the sun gives 900.
 fn night() -> Budget {
-  battery = Battery { capacity_wh: 1000, charge_wh: 700, reserve_wh: 200 }
+  battery = ideal_battery(1000, 700)
   Budget.new(Supply { battery, inverter_w: 400, solar_wh: [0, 0, 900] })
 }
 

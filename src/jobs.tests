@@ -1,9 +1,9 @@
-import ./battery { Battery }
+import ./helpers { ideal_battery }
 import ./supply { Supply }
 
 // The battery has 300 Wh to spare.
 fn day(solar_wh: List<Wh>) -> Budget {
-  battery = Battery { capacity_wh: 5000, charge_wh: 500, reserve_wh: 200 }
+  battery = ideal_battery(5000, 500)
   Budget.new(Supply { battery, inverter_w: 800, solar_wh })
 }
 

@@ -1,4 +1,4 @@
-import ./battery { Battery }
+import ./helpers { ideal_battery }
 import ./jobs { Job }
 import ./supply { Supply }
 import ./village { DaysCut, Kind }
@@ -7,7 +7,7 @@ const nothing: List<Wh> = [0, 0, 0]
 
 // An evening, a dark dawn and a sunny noon.
 fn village(spare_wh: Wh, meters: List<Meter>, basic_wh: List<Wh> = nothing) -> Village {
-  battery = Battery { capacity_wh: 2000, charge_wh: 200 + spare_wh, reserve_wh: 200 }
+  battery = ideal_battery(2000, 200 + spare_wh)
   Village { supply: Supply { battery, inverter_w: 1000, solar_wh: [0, 0, 800] }, basic_wh, meters }
 }
 

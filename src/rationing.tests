@@ -1,9 +1,9 @@
-import ./battery { Battery }
+import ./helpers { ideal_battery }
 import ./supply { Supply }
 
 // There are 300 Wh to spare, until the sun shines.
 fn rationed(solar_wh: List<Wh>, asks: [List<Wh>], inverter_w: Wh = 1000) -> Shares {
-  battery = Battery { capacity_wh: 1000, charge_wh: 500, reserve_wh: 200 }
+  battery = ideal_battery(1000, 500)
   var budget = Budget.new(Supply { battery, inverter_w, solar_wh })
   ration(edit budget, asks.map(row => row.map(wh => Ask { wh, weight: 1 })))
 }

@@ -1,6 +1,8 @@
+import ./helpers { ideal_battery }
+
 // Two dark hours and then a sunny one.
 fn night(charge_wh: Wh, standing_loss_w: Wh = 0) -> Supply {
-  battery = Battery { capacity_wh: 1000, charge_wh, reserve_wh: 200, standing_loss_w }
+  battery = Battery { ..ideal_battery(1000, charge_wh), standing_loss_w }
   Supply { battery, inverter_w: 400, solar_wh: [0, 0, 500] }
 }
 
