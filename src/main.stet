@@ -1,4 +1,4 @@
-// minigrid [FILE]
+// minigrid [--csv] [FILE]
 //
 // Reads a village from the named file, or standard input if there's none, and prints its plan.
 import cli
@@ -11,6 +11,7 @@ import ./village_file { Loaded }
 // Shares a village battery's energy among its meters, hour by hour.
 data Options {
   file: cli.File?,  // the village, as JSON (default: standard input)
+  csv: Bool,        // print just the allowances, with a row for each meter and hour
 }
 
 Options is cli.Cli { file as "FILE" }
@@ -33,7 +34,12 @@ fn main() -> u8 {
   }
 
   plan = planner.plan(village)
-  output = report.as_csv(village, plan, start_hour)
+  output = if options.csv {
+    report.as_csv(village, plan, start_hour)
+  } else {
+    report.as_tables(village, plan, start_hour)
+  }
+
   io.with_stdout(print => print(output)) catch e {
     return complain(output_lost, "the output is incomplete: {e.text()}")
   }

@@ -2,6 +2,7 @@
 import server/scenarios { CommandResult, run_command, start_command }
 
 const small: Str = embed "../test/small.json"
+const small_tables: Str = embed "../test/small.txt"
 
 fn with_tool(scene: fn()) {
   scenarios.run(main, autostart: false, files: [("small.json", small)], scene)
@@ -23,10 +24,23 @@ const small_csv = """
 
   """
 
-test "prints each meter's allowances, from a file or standard input" with scenarios {
+test "prints each meter's allowances as CSV, from a file or standard input" with scenarios {
   with_tool(() => {
-    expect run_command("small.json") == CommandResult { stdout: small_csv }
-    expect run_command("", input: small) == CommandResult { stdout: small_csv }
+    expect run_command("--csv small.json") == CommandResult { stdout: small_csv }
+    expect run_command("--csv", input: small) == CommandResult { stdout: small_csv }
+  })
+}
+
+test "prints allowances, totals, jobs and the battery's accounts as tables" with scenarios {
+  with_tool(() => {
+    expect run_command("small.json") == CommandResult { stdout: small_tables }
+  })
+}
+
+test "the tables begin with any warnings" with scenarios {
+  with_tool(() => {
+    outcome = run_command("", input: small.replace(`"charge_wh": 600`, `"charge_wh": 410`))
+    expect outcome.stdout.starts_with("WARNING: Clinic is 40 Wh short of its essentials")
   })
 }
 

@@ -1,8 +1,118 @@
 // Writes a plan out. `start_hour` is the time by the clock at which its first hour begins.
 import csv
+import unicode { Align }
+import ./bookings { Booking }
 import ./planner { Plan }
 import ./village { Village }
 import ./village_file { ClockHour }
+
+// The whole plan, for the operator to read.
+pub fn as_tables(village: Village, plan: Plan, start_hour: ClockHour) -> Text {
+  var sections = warnings(village, plan, start_hour).map(warning => "WARNING: {warning}\n")
+  sections.push(
+    "Allowances (Wh in the hour that begins at each time)\n"
+      + allowance_table(village, plan, start_hour)
+  )
+  sections.push("Granted of asked (Wh)\n" + totals_table(village, plan))
+  if not plan.bookings.is_empty() {
+    sections.push("Jobs\n" + job_table(village, plan, start_hour))
+  }
+
+  sections.push("Battery (Wh)\n" + battery_table(village, plan, start_hour))
+  sections.join("\n")
+}
+
+fn allowance_table(village: Village, plan: Plan, start_hour: ClockHour) -> Text {
+  var rows: List<List<Text>> = [
+    List.filled_by(plan.allowances.size, hour => "{((start_hour + hour) % 24).zero_pad(2)}h"),
+  ]
+  rows[0].insert(0, "meter")
+  for i, meter in village.meters {
+    rows.push([meter.name] + plan.allowances.map(row => figure(row[i].total())))
+  }
+
+  number_table(rows)
+}
+
+fn totals_table(village: Village, plan: Plan) -> Text {
+  var rows: List<List<Text>> = [["meter", "days cut", "essential", "basic", "jobs", "extra"]]
+  for i, meter in village.meters {
+    granted = plan.allowances.map(row => row[i])
+    basic_due = List.filled_by(granted.size, hour => Int(village.basic_due(meter, hour)))
+    rows.push([
+      meter.name,
+      figure(meter.days_cut),
+      part_of(granted.sum(a => Int(a.essential)), meter.essential_wh.sum(wh => Int(wh))),
+      part_of(granted.sum(a => Int(a.basic)), basic_due.sum()),
+      part_of(granted.sum(a => Int(a.job)), meter.jobs.sum(job => job.watts * job.hours)),
+      part_of(granted.sum(a => Int(a.extra)), meter.extra_wh.sum(wh => Int(wh))),
+    ])
+  }
+
+  number_table(rows)
+}
+
+fn job_table(village: Village, plan: Plan, start_hour: ClockHour) -> Text {
+  rows = plan.bookings.map(booking => {
+    cells: List<Text> = [
+      village.meters[booking.meter].name,
+      booking.job.name,
+      "{booking.job.watts} W for {booking.job.hours} h",
+      outcome(booking, start_hour),
+    ]
+    cells
+  })
+
+  unicode.format_table(rows, [])
+}
+
+fn outcome(booking: Booking, start_hour: ClockHour) -> Text {
+  if booking.start is some(start) { return "starts {when(start_hour + start)}" }
+  if booking.job.possible_starts().is_empty() {
+    return "not run: its window within this plan is too short"
+  }
+
+  "not run: too little energy or inverter capacity in its hours"
+}
+
+fn battery_table(village: Village, plan: Plan, start_hour: ClockHour) -> Text {
+  var rows: List<List<Text>> = [
+    ["hour", "opening", "+ solar", "- delivered", "- lost", "- spilled", "= closing"],
+  ]
+  for hour, flow in plan.flows {
+    figures = [Int(flow.opening), flow.solar, flow.delivered, flow.lost, flow.spilled, flow.closing]
+    rows.push([clock(start_hour + hour)] + figures.map(figure))
+  }
+
+  opening = village.supply.battery.charge_wh
+  totals = [
+    Int(opening),
+    plan.flows.sum(flow => Int(flow.solar)),
+    plan.flows.sum(flow => Int(flow.delivered)),
+    plan.flows.sum(flow => Int(flow.lost)),
+    plan.flows.sum(flow => Int(flow.spilled)),
+    plan.flows.last()?.closing else opening,
+  ]
+  rows.push(["total"] + totals.map(figure))
+  number_table(rows)
+}
+
+// Each row has a label, and then numbers.
+fn number_table(rows: [List<Text>]) -> Text {
+  unicode.format_table(rows, List<Align>.filled_by(rows[0].size, at => if at == 0 {
+    :left
+  } else {
+    :right
+  }))
+}
+
+fn figure(number: Int) -> Text {
+  if number == 0 { "." } else { "{number}" }
+}
+
+fn part_of(granted: Int, asked: Int) -> Text {
+  if asked == 0 { "." } else { "{granted}/{asked}" }
+}
 
 // A row for each meter and hour, to load into the meters. The plan begins on day 1.
 pub fn as_csv(village: Village, plan: Plan, start_hour: ClockHour) -> Text {

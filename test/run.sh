@@ -20,7 +20,7 @@ expect_text() {
 
 here=$(dirname "$0")
 
-expect_exit 0 "$PROGRAM" "$here/small.json"
+expect_exit 0 "$PROGRAM" --csv "$here/small.json"
 expect_text out 'Mill,2,1,700,0,0,700,0'
 
 expect_exit 2 "$PROGRAM" missing
