@@ -10,8 +10,8 @@
   the reserve. So the operator can name a carry-over, which only essentials may use.
 - **Does the inverter's limit cover charging too?** We assume that the panels charge the battery
   directly, at any rate, and that all that customers use goes through the inverter.
-- **May a job run on the battery when it has no sunny hour?** We let it, ahead of the extras, since
-  the spec lists jobs before "the rest".
+- **May a job run on the battery when it has no sunny hour?** Only on what the extras leave. A job
+  goes ahead of them if spare sun supplies at least half of its energy.
 
 ## Rules that must always hold
 1. If the forecast is right, the allowances never take the battery below its reserve.

@@ -1,7 +1,7 @@
 // Places all of the village's jobs, one at a time.
 import ./battery { Wh }
 import ./budget { Budget }
-import ./jobs { Job, place }
+import ./jobs { Job, Source, place }
 import ./village { Meter }
 
 pub data Booking {
@@ -14,44 +14,54 @@ pub fn Booking.wh_at(self, hour: Int) -> Wh {
   if @start is some(start) { @job.wh_at(start, hour) } else { 0 }
 }
 
-// Returns a booking for every job, in the order that they were tried.
-pub fn book_jobs(edit budget: Budget, meters: [Meter]) -> List<Booking> {
-  claim budget.extends(old budget) and budget.carry_over == old budget.carry_over
-  claim every hour, wh in budget.load {
-    wh == old budget.load[hour] + result.sum(b => b.wh_at(hour))
-  }
-
-  claim every booking in result {
+pub spec fn are_in_their_windows(bookings: [Booking]) -> Bool {
+  every booking in bookings {
     if booking.start is some(start) { booking.job.may_start(start) }
   }
-
-  var bookings = List<Booking>()
-  for (meter, job) in queue(meters) {
-    invariant budget.extends(old budget) and budget.carry_over == old budget.carry_over
-    invariant every hour, wh in budget.load {
-      wh == old budget.load[hour] + bookings.sum(b => b.wh_at(hour))
-    }
-
-    invariant every booking in bookings {
-      if booking.start is some(start) { booking.job.may_start(start) }
-    }
-
-    bookings.push(Booking { meter, job, start: place(edit budget, job) })
-  }
-
-  bookings
 }
 
-// Those who were cut most go first. Among equals, the job with the fewest possible starts does, so
-// that one which could run at any time doesn't take another's only hours.
-fn queue(meters: [Meter]) -> List<(Size, Job)> {
-  var waiting = List<(Size, Job)>()
+// Returns every job, with no start yet, in the order that they're tried. Those who were cut most go
+// first. Among equals, the job with the fewest possible starts does, so that one which could run at
+// any time doesn't take another's only hours.
+pub fn queue_jobs(meters: [Meter]) -> List<Booking> {
+  claim every booking in result { booking.start is none }
+
+  var waiting = List<Booking>()
   for at, meter in meters {
-    for job in meter.jobs { waiting.push((at, job)) }
+    for job in meter.jobs { waiting.push(Booking { meter: at, job, start: none }) }
   }
 
-  waiting.sort_by(((at, job)) => (-meters[at].days_cut, job.possible_starts().size))
+  waiting.sort_by(b => (-meters[b.meter].days_cut, b.job.possible_starts().size))
   waiting
+}
+
+// Tries to place each job that has no start yet.
+pub fn book_jobs(edit budget: Budget, edit bookings: List<Booking>, source: Source) {
+  claim has_booked(old budget, old bookings, budget, bookings)
+
+  for at in 0..bookings.size {
+    invariant has_booked(old budget, old bookings, budget, bookings)
+
+    if bookings[at].start is none {
+      bookings[at].start = place(edit budget, bookings[at].job, source)
+    }
+  }
+}
+
+// The budget has grown by just what the newly placed jobs use.
+pub spec fn has_booked(
+  start: Budget,
+  waiting: [Booking],
+  budget: Budget,
+  booked: [Booking],
+) -> Bool {
+  budget.extends(start)
+    and budget.carry_over == start.carry_over
+    and booked.size == waiting.size
+    and (if are_in_their_windows(waiting) { are_in_their_windows(booked) })
+    and every hour, wh in budget.load {
+      wh - start.load[hour] == booked.sum(b => b.wh_at(hour)) - waiting.sum(b => b.wh_at(hour))
+    }
 }
 
 // What each meter's jobs use in one hour.

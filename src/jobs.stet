@@ -34,9 +34,12 @@ fn Job.load_from(self, start: Size) -> List<Int> {
   List.filled_by(@may_run.size, hour => Int(@wh_at(start, hour)))
 }
 
+// Where a job may get its energy. `mostly_sun` means that spare sun supplies at least half of it.
+pub type Source = mostly_sun | sun_or_battery
+
 // Grants the whole job at its sunniest safe start, and returns that hour. If it has none, this
 // grants nothing.
-pub fn place(edit budget: Budget, job: Job) -> Size? {
+pub fn place(edit budget: Budget, job: Job, source: Source) -> Size? {
   require job.may_run.size == budget.load.size
 
   claim budget.extends(old budget) and budget.carry_over == old budget.carry_over
@@ -48,10 +51,16 @@ pub fn place(edit budget: Budget, job: Job) -> Size? {
   }
 
   start = try job.possible_starts()
+    .filter(start => source == :sun_or_battery or is_mostly_sunny(budget, job, start))
     .filter(start => budget.has_room(job.load_from(start)))
     .max_by(start => sunshine(budget, job, start))
   if not budget.grant_all(job.load_from(start)) { panic("that start was found to fit") }
   start
+}
+
+fn is_mostly_sunny(budget: Budget, job: Job, start: Size) -> Bool {
+  (supplied, _) = sunshine(budget, job, start)
+  2 * supplied >= job.watts * job.hours
 }
 
 // How much of the job the sun would supply directly, and then, to break ties, how much sun those

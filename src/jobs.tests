@@ -14,42 +14,48 @@ fn mill(hours: HourCount, window: Str) -> Job {
 
 test "a job goes where the sun covers most of it, and not just where the sun peaks" {
   var budget = day([0, 2000, 0, 450, 500, 0])
-  expect place(edit budget, mill(2, "######")) == 3
+  expect place(edit budget, mill(2, "######"), :sun_or_battery) == 3
   expect budget.load == [0, 0, 0, 500, 500, 0]
 }
 
 test "among hours that cover it, a job takes the sunniest, and then the earliest" {
   var budget = day([600, 900, 900, 700])
-  expect place(edit budget, mill(1, "####")) == 1
+  expect place(edit budget, mill(1, "####"), :sun_or_battery) == 1
 }
 
 test "sun that is already promised doesn't count" {
   var budget = day([600, 700])
   expect budget.grant_all([0, 300])
-  expect place(edit budget, mill(1, "##")) == 0
+  expect place(edit budget, mill(1, "##"), :sun_or_battery) == 0
 }
 
 test "two jobs that the inverter can't carry together take turns" {
   var budget = day([500, 2000])
-  expect place(edit budget, mill(1, "##")) == 1
-  expect place(edit budget, mill(1, "##")) == 0
-  expect place(edit budget, mill(1, "##")) is none
+  expect place(edit budget, mill(1, "##"), :sun_or_battery) == 1
+  expect place(edit budget, mill(1, "##"), :sun_or_battery) == 0
+  expect place(edit budget, mill(1, "##"), :sun_or_battery) is none
 }
 
 test "a job stays inside its window, and is never split" {
   var budget = day([400, 400, 900, 900, 900])
-  expect place(edit budget, mill(3, "##.##")) is none
-  expect place(edit budget, mill(9, "#####")) is none
-  expect place(edit budget, mill(2, "##.#.")) == 0
+  expect place(edit budget, mill(3, "##.##"), :sun_or_battery) is none
+  expect place(edit budget, mill(9, "#####"), :sun_or_battery) is none
+  expect place(edit budget, mill(2, "##.#."), :sun_or_battery) == 0
 }
 
 test "a job that would breach the reserve gets nothing" {
   var budget = day([349, 350])
-  expect place(edit budget, mill(2, "##")) is none
+  expect place(edit budget, mill(2, "##"), :sun_or_battery) is none
   expect budget.load == [0, 0]
 }
 
 test "a job may run on the battery when there's no sun" {
   var budget = day([900, 0])
-  expect place(edit budget, mill(1, ".#")) == 1
+  expect place(edit budget, mill(1, ".#"), :sun_or_battery) == 1
+}
+
+test "a job is mostly on sun if the sun supplies at least half" {
+  var budget = day([249, 250])
+  expect place(edit budget, mill(1, "#."), :mostly_sun) is none
+  expect place(edit budget, mill(1, ".#"), :mostly_sun) == 1
 }

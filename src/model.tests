@@ -72,7 +72,7 @@ fn starts(job: Job) -> List<Int> {
   found
 }
 
-fn Model.book(edit self, meter: Int, job: Job) -> Int? {
+fn Model.book(edit self, meter: Int, job: Job, least_sun: Int) -> Int? {
   load = @load()
   var best: Int? = none, best_sun = (-1, -1), best_table = @allowed
   for start in starts(job) {
@@ -83,7 +83,7 @@ fn Model.book(edit self, meter: Int, job: Job) -> Int? {
       direct += (@village.supply.solar_wh[hour] - load[hour]).clamp(0, job.watts)
     }
 
-    if trial.is_safe() and (direct, spare) > best_sun {
+    if trial.is_safe() and direct >= least_sun and (direct, spare) > best_sun {
       best = start
       best_sun = (direct, spare)
       best_table = trial.allowed
@@ -108,13 +108,13 @@ fn modeled(village: Village) -> (Table, List<(Int, Int?)>) {
   model.carry_over = min(village.carry_over_wh, model.final_charge())
   model.deal((meter, hour) => if meter.kind == :home { village.basic_wh[hour] } else { 0 }, _ => 1)
 
-  var booked = List<(Int, Int?)>()
+  var tried = List<(Int, Job, Int?)>()
   for days_cut in reverse 0..8 {
     for choices in 0..=village.basic_wh.size {
       for i, meter in village.meters {
         for job in meter.jobs {
           if meter.days_cut == days_cut and starts(job).size == choices {
-            booked.push((i, model.book(i, job)))
+            tried.push((i, job, model.book(i, job, least_sun: (job.watts * job.hours + 1) / 2)))
           }
         }
       }
@@ -122,6 +122,11 @@ fn modeled(village: Village) -> (Table, List<(Int, Int?)>) {
   }
 
   model.deal((meter, hour) => meter.extra_wh[hour], meter => 1 + meter.days_cut)
+  var booked = List<(Int, Int?)>()
+  for (i, job, start) in tried {
+    booked.push((i, start else model.book(i, job, least_sun: 0)))
+  }
+
   (model.allowed, booked)
 }
 

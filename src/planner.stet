@@ -1,12 +1,12 @@
 // The library's entry point. It grants one kind of use at a time, over the whole forecast, from the
 // most important to the least.
 import ./battery { Flow, Wh }
-import ./bookings { Booking, book_jobs, job_shares }
+import ./bookings { Booking, book_jobs, job_shares, queue_jobs }
 import ./budget { Budget, stays_full }
 import ./harms
 import ./promises
 import ./rationing { Asks, ration }
-import ./shares { Ask }
+import ./shares { Ask, is_fair }
 import ./village { Meter, Village }
 
 // What one meter may use in one hour, by purpose.
@@ -40,8 +40,14 @@ pub fn plan(village: Village) -> Plan {
   budget.hold_back(village.carry_over_wh)
   basic = ration(edit budget, asks(village, :basic))
   spec after_basics = budget
-  bookings = book_jobs(edit budget, village.meters)
-  extra = ration(edit budget, asks(village, :extra))
+
+  // A job that the battery would carry could use up everyone's extras, so it waits for them.
+  var bookings = queue_jobs(village.meters)
+  book_jobs(edit budget, edit bookings, :mostly_sun)
+  extra_asks = asks(village, :extra)
+  extra = ration(edit budget, extra_asks)
+  spec after_extras = budget
+  book_jobs(edit budget, edit bookings, :sun_or_battery)
 
   allowances = List.filled_by(village.supply.hours(), hour => {
     jobs = job_shares(bookings, village.meters.size, hour)
@@ -52,7 +58,14 @@ pub fn plan(village: Village) -> Plan {
   made = Plan { allowances, flows, bookings }
 
   proof stays_full(after_clinics, after_essentials)
+  proof stays_full(after_extras, budget)
   prove promises.has_every_allowance(village, made)
+
+  // This step keeps the next one quick.
+  prove every hour, wh in budget.load {
+    wh == after_basics.load[hour] + made.bookings.sum(b => b.wh_at(hour)) + extra[hour].sum()
+  }
+
   prove promises.whole_load(made) == budget.load
   prove promises.lifeline_load(made) == after_basics.load
   prove promises.essential_load(made) == after_essentials.load
@@ -63,6 +76,12 @@ pub fn plan(village: Village) -> Plan {
   }
 
   prove promises.clinic_load(village, made) == after_clinics.load
+  prove every hour, row in made.allowances {
+    promises.favors_those_cut(village.meters, row, hour)
+  } by {
+    fair_row_favors_those_cut(village.meters, row, hour, extra_asks[hour], extra[hour])
+  }
+
   proof harms.safe_load_spares_battery(village.supply, made, budget.load, budget.carry_over)
   proof harms.first_place_is_enough(village, made)
   made
@@ -125,4 +144,21 @@ proof fn clinic_total_is(meters: [Meter], row: [Allowance], granted: [Wh]) {
   }
 
   claim promises.clinic_total(meters, row) == granted.sum()
+}
+
+proof fn fair_row_favors_those_cut(
+  meters: [Meter],
+  row: [Allowance],
+  hour: Int,
+  asked: [Ask],
+  granted: [Wh],
+) {
+  require meters.size == row.size == asked.size, is_fair(asked, granted)
+  require every i, meter in meters {
+    meter.extra_wh.get(hour) == asked[i].wh
+      and asked[i].weight == 1 + meter.days_cut
+      and row[i].extra == granted[i]
+  }
+
+  claim promises.favors_those_cut(meters, row, hour)
 }

@@ -91,6 +91,12 @@ test "a job waits for essentials and basic allowances, and extras get what it ca
   expect allowed(village(0, meters, basic_wh: [0, 0, 41])) == [[0, 0, 0], [0, 0, 60], [0, 0, 541]]
 }
 
+test "a job with no sun only gets what the extras leave" {
+  meters = [milling(300, "##.", days_cut: 7), wanting(:home, [200, 0, 0])]
+  expect allowed(village(499, meters)) == [[0, 0, 0], [200, 0, 0]]
+  expect allowed(village(500, meters)) == [[300, 0, 0], [200, 0, 0]]
+}
+
 test "when only one job fits, it's that of whoever was cut most" {
   meters = [milling(700, "..#"), milling(700, "###", days_cut: 1)]
   expect allowed(village(0, meters)) == [[0, 0, 0], [0, 0, 700]]

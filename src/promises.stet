@@ -123,12 +123,16 @@ pub spec fn extras_get_the_rest(village: Village, plan: Plan) -> Bool {
 // A meter that goes short of extras in an hour has as much for each of its shares as any other,
 // apart from rounding by 1 Wh. It has one share, and one more for each day that it was cut.
 pub spec fn extras_favor_those_cut(village: Village, plan: Plan) -> Bool {
-  has_every_allowance(village, plan) and every hour, row in plan.allowances {
-    every i, meter in village.meters {
-      every j, other in village.meters {
-        row[i].extra == meter.extra_wh[hour]
-          or (row[i].extra + 1) * (1 + other.days_cut) > (row[j].extra - 1) * (1 + meter.days_cut)
-      }
+  every hour, row in plan.allowances { favors_those_cut(village.meters, row, hour) }
+}
+
+pub spec fn favors_those_cut(meters: [Meter], row: [Allowance], hour: Int) -> Bool {
+  opaque
+
+  row.size == meters.size and every i, meter in meters {
+    every j, other in meters {
+      meter.extra_wh.get(hour) == row[i].extra
+        or (row[i].extra + 1) * (1 + other.days_cut) > (row[j].extra - 1) * (1 + meter.days_cut)
     }
   }
 }
