@@ -81,3 +81,11 @@ test "a reader that goes away ends the tool with 141" with scenarios {
     expect process.wait_for_exit(1m) == 141
   })
 }
+
+test "a job far longer than the plan is reported, and doesn't overflow" with scenarios {
+  with_tool(() => {
+    endless = small.replace(`700, "hours": 1`, `128, "hours": 72057594037927936`)
+    outcome = run_command("", input: endless)
+    expect outcome.exit_code == 0 and outcome.stdout.contains("600/9223372036854776428")
+  })
+}

@@ -44,7 +44,7 @@ fn totals_table(village: Village, plan: Plan) -> Text {
       figure(meter.days_cut),
       part_of(granted.sum(a => Int(a.essential)), meter.essential_wh.sum(wh => Int(wh))),
       part_of(granted.sum(a => Int(a.basic)), basic_due.sum()),
-      part_of(granted.sum(a => Int(a.job)), meter.jobs.sum(job => job.watts * job.hours)),
+      part_of(granted.sum(a => Int(a.job)), meter.jobs.sum(job => i128(job.watts) * job.hours)),
       part_of(granted.sum(a => Int(a.extra)), meter.extra_wh.sum(wh => Int(wh))),
     ])
   }
@@ -110,7 +110,7 @@ fn figure(number: Int) -> Text {
   if number == 0 { "." } else { "{number}" }
 }
 
-fn part_of(granted: Int, asked: Int) -> Text {
+fn part_of(granted: Int, asked: i128) -> Text {
   if asked == 0 { "." } else { "{granted}/{asked}" }
 }
 
