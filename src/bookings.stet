@@ -40,8 +40,6 @@ pub fn book_jobs(edit budget: Budget, edit bookings: List<Booking>, source: Sour
   claim has_booked(old budget, old bookings, budget, bookings)
 
   for at in 0..bookings.size {
-    invariant has_booked(old budget, old bookings, budget, bookings)
-
     if bookings[at].start is none {
       bookings[at].start = place(edit budget, bookings[at].job, source)
     }

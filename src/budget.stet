@@ -3,7 +3,7 @@
 // whichever hours they are in.
 import ./battery { Wh }
 import ./search { highest_fitting }
-import ./supply { Supply, lighter_load_is_safe, lighter_load_keeps_more }
+import ./supply { Supply, lighter_load_is_safe }
 
 pub type Budget {
   pub readonly supply: Supply,
@@ -16,14 +16,7 @@ pub fn Budget.new(supply: Supply) -> Budget {
   claim result.supply == supply and result.carry_over == 0
   claim every wh in result.load { wh == 0 }
 
-  load = List.filled(supply.hours(), 0)
-  prove every hours in 0..=load.size {
-    supply.charge_after(load, hours) >= supply.charge_after([], hours)
-  } by {
-    lighter_load_keeps_more(supply, load, [], hours)
-  }
-
-  Budget { supply, load, carry_over: 0 }
+  Budget { supply, load: List.filled(supply.hours(), 0), carry_over: 0 }
 }
 
 pub spec fn Budget.is_full(self, hour: Int) -> Bool { @supply.is_full(@load, hour, @carry_over) }

@@ -54,8 +54,6 @@ pub proof fn first_place_is_enough(village: Village, made: Plan) {
       and if granted[hour] == asked[hour] {
         every i, meter in village.meters { row[i].essential == meter.essential_wh[hour] }
       }
-  } by {
-    totals_match_only_if_met(village.meters, row, hour)
   }
 
   if village.supply.is_safe(asked, 0) {
@@ -72,18 +70,6 @@ proof fn idle_battery_lasts(supply: Supply, hours: Int) {
 
   claim supply.charge_after([], hours)
     >= supply.battery.charge_wh - supply.battery.standing_loss_w * hours
-}
-
-proof fn totals_match_only_if_met(meters: [Meter], row: [Allowance], hour: Int) {
-  require row.size == meters.size
-  require every i, meter in meters { row[i].essential <= (meter.essential_wh.get(hour) else 0) }
-
-  spec granted = row.sum(a => a.essential)
-  spec asked = meters.sum(meter => meter.essential_wh.get(hour) else 0)
-  claim granted <= asked
-  claim if granted == asked {
-    every i, meter in meters { row[i].essential == (meter.essential_wh.get(hour) else 0) }
-  }
 }
 
 proof fn has_room_below(supply: Supply, load: [Int], safe: [Int], hour: Int) {

@@ -37,7 +37,7 @@ fn grant_pools(edit budget: Budget, asks: Asks) -> List<Size> {
   var pools = List<Size>.filled(asks.size, 0), is_rising = List.filled(asks.size, true)
   var level: Size = 0
   loop {
-    invariant has_added(start, budget, pools) and is_rising.size == asks.size
+    // An hour only stops rising once it's full, and later grants leave it so.
     invariant every hour in 0..asks.size { is_rising[hour] or budget.is_full(hour) }
 
     level = highest_fitting(
@@ -58,9 +58,7 @@ fn grant_pools(edit budget: Budget, asks: Asks) -> List<Size> {
       invariant has_added(start, budget, pools) and is_rising.size == asks.size
       invariant every each in 0..asks.size { is_rising[each] or budget.is_full(each) }
 
-      spec before_step = budget
       granted = budget.grant_up_to(hour, step)
-      proof stays_full(before_step, budget)
       pools[hour] += granted
       if granted < step { is_rising[hour] = false }
     }

@@ -10,6 +10,8 @@ pub fn highest_fitting(low: Size, high: Size, fits: pure fn(Size) -> Bool) -> Si
   while fitting < most {
     invariant low <= fitting <= most <= high
     invariant fitting == low or fits(fitting)
+
+    // Both ends of the search keep what the claims say of the result.
     invariant most == high or not fits(most + 1)
 
     middle = most - (most - fitting) / 2

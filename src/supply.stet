@@ -48,8 +48,6 @@ pub fn Supply.run(self, load: [Int]) -> List<Flow>? {
   var flows = List<Flow>(), charge = @battery.charge_wh, idle_charge = @battery.charge_wh
   for hour, solar in @solar_wh {
     invariant charge == @charge_after(load, hour) and idle_charge == @charge_after([], hour)
-    invariant every done in 0..hour { 0 <= load[done] <= @inverter_w }
-    invariant every done in 0..hour { @charge_after(load, done + 1) >= @floor(done) }
     invariant flows.size == hour and every done, flow in flows { @is_flow_at(flow, load, done) }
 
     if not 0 <= load[hour] <= @inverter_w { return none }
@@ -78,7 +76,7 @@ pub spec fn Supply.is_flow_at(self, flow: Flow, load: [Int], hour: Int) -> Bool 
     and (flow.spilled == 0 or flow.closing == @battery.capacity_wh)
 }
 
-pub proof fn lighter_load_keeps_more(supply: Supply, lighter: [Int], heavier: [Int], hours: Int) {
+proof fn lighter_load_keeps_more(supply: Supply, lighter: [Int], heavier: [Int], hours: Int) {
   require every hour in 0..hours { (lighter.get(hour) else 0) <= (heavier.get(hour) else 0) }
 
   claim supply.charge_after(lighter, hours) >= supply.charge_after(heavier, hours)
