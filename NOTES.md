@@ -18,6 +18,25 @@
 2. In no hour do the allowances add up to more than the inverter can carry.
 3. Nobody's optional use costs anyone an essential one, however much later that is.
 4. Every watt-hour is accounted for: it's delivered, lost, spilled or stored.
-5. Every home gets its basic allowance before anyone gets a job or an extra.
+5. No job or extra costs a home any of its basic allowance.
 6. A job runs whole and within its hours, or not at all.
-7. Whoever was cut more in the last week gets a larger share of the rest.
+7. Whoever was cut more in the last week gets a larger share of the extras.
+
+## Other rules
+- An allowance is also a limit on power: 90 Wh means at most 90 W through that hour. Unused
+  allowance doesn't roll over.
+- The forecast counts energy as it would reach the meters. Sun that is used at once pays no loss.
+- The standing loss comes out of the battery in every hour, until it's empty. Roundings go against
+  the battery, and count as lost.
+- Essentials and basic allowances are cut evenly, whoever was cut before. So an essential may get
+  only part of its power in an hour.
+- Jobs are tried in order of days cut, then fewest possible starts, then the file's order. One that
+  is placed isn't moved to make room for another.
+- A job takes the start at which spare sun supplies the most of it, then the one with the most sun
+  to spare, then the earliest.
+- Odd watt-hours go to the earliest hour, and to the meter that's listed first.
+- A use or a job's window includes its `from` hour but not its `to`, may pass midnight, and repeats
+  on each day of the forecast. Equal times are refused. Uses that overlap add up.
+- Unknown fields are refused, and so are two meters whose names differ only in case or in spaces at
+  the ends.
+- The program keeps no history. The operator supplies `days_cut` each day.
