@@ -28,6 +28,7 @@
 - The forecast counts energy as it would reach the meters. Sun that is used at once pays no loss.
 - The standing loss comes out of the battery in every hour, until it's empty. Roundings go against
   the battery, and count as lost.
+- Spare sun goes to the battery only until it's full. The rest is spilled, and pays no loss.
 - Essentials and basic allowances are cut evenly, whoever was cut before. So an essential may get
   only part of its power in an hour.
 - Jobs are tried in order of days cut, then fewest possible starts, then the file's order. One that

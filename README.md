@@ -82,7 +82,8 @@ They're stated in src/planner.stet, src/promises.stet and src/harms.stet.
 - No hour ends with the battery under its reserve, unless it would with nothing switched on. Then
   the allowances take it no lower.
 - In every hour, opening charge + solar = delivered + lost + spilled + closing charge, in whole
-  watt-hours. What's delivered is the sum of the allowances, and only a full battery spills.
+  watt-hours. What's delivered is the sum of the allowances. Only a full battery spills, and it
+  spills just the spare sun that it didn't need to end full. That leaves one figure for what's lost.
 - An essential is only cut if one more watt-hour of it wouldn't fit even with every optional use
   off, and a clinic's only if it wouldn't with other meters' essentials off too. If all the
   essentials fit, all are met.

@@ -43,6 +43,19 @@ pub spec fn closing_charge(battery: Battery, opening: Int, solar: Int, load: Int
   }
 }
 
+// What's spilled is all the spare sun that the battery could have gone without and still ended
+// full. Only one figure meets this, so in an hour that balances it also settles what's lost.
+pub spec fn Flow.spills_only_excess(self, battery: Battery) -> Bool {
+  opaque
+
+  spare = max(@solar - @delivered, 0)
+  if @closing < battery.capacity_wh { return @spilled == 0 }
+  @spilled <= spare
+    and closing_charge(battery, @opening, @solar - @spilled, @delivered) == battery.capacity_wh
+    and (@spilled == spare
+      or closing_charge(battery, @opening, @solar - @spilled - 1, @delivered) < battery.capacity_wh)
+}
+
 // Starting fuller or using less never leaves the battery emptier.
 pub proof fn less_load_keeps_more(
   battery: Battery,
@@ -71,6 +84,7 @@ pub fn Battery.run_hour(self, opening: Wh, solar: Wh, load: Wh) -> Flow? {
       and flow.closing <= @capacity_wh
       and flow.is_balanced()
       and (flow.spilled == 0 or flow.closing == @capacity_wh)
+      and flow.spills_only_excess(self)
   }
 
   standing_loss = min(@standing_loss_w, opening)
@@ -87,7 +101,7 @@ pub fn Battery.run_hour(self, opening: Wh, solar: Wh, load: Wh) -> Flow? {
   room = @capacity_wh - kept
   storable = after_loss(surplus, @charge_loss_percent)
   stored = min(storable, room)
-  sent = if storable <= room { surplus } else { before_loss(room, @charge_loss_percent) }
+  sent = if storable < room { surplus } else { before_loss(room, @charge_loss_percent) }
   lost = standing_loss + sent - stored
   Flow { opening, solar, delivered: load, lost, spilled: surplus - sent, closing: kept + stored }
 }

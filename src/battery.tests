@@ -31,6 +31,20 @@ test "sun that doesn't fit is spilled, and pays no loss" {
   expect outcome(915, 500, 0) == (15, 400, 1000)
 }
 
+test "once the battery is full, every further watt-hour is spilled" {
+  expect outcome(915, 99, 0) == (15, 0, 999)
+  expect outcome(915, 100, 0) == (15, 0, 1000)
+  expect outcome(915, 101, 0) == (15, 1, 1000)
+  expect outcome(915, 102, 0) == (15, 2, 1000)
+}
+
+test "a battery that stays full loses nothing in charging" {
+  full = Battery { ..lossy, charge_loss_percent: 99, standing_loss_w: 0 }
+  solar = each(0, 1, 99, 100)
+  expect full.run_hour(1000, solar, 0)
+    == Flow { opening: 1000, solar, delivered: 0, lost: 0, spilled: solar, closing: 1000 }
+}
+
 test "the battery can be emptied, but not overdrawn" {
   expect outcome(105, 0, 80) == (25, 0, 0)
   expect outcome(105, 0, 81) is none

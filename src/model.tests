@@ -11,24 +11,33 @@ type Table = List<List<Int>>  // by hour and then by meter
 
 type Model { village: Village, allowed: Table, carry_over: Int = 0 }
 
-// The charge at the end of each hour.
-fn Model.charges(self, load: [Int]) -> List<Int> {
+data Hour { lost: Int, spilled: Int, closing: Int }
+
+// Spare sun is sent to the battery a watt-hour at a time until it's full, and the rest is spilled.
+fn Model.accounts(self, load: [Int]) -> List<Hour> {
   battery = @village.supply.battery
-  var charge: Int = battery.charge_wh, charges = List<Int>()
+  var charge: Int = battery.charge_wh, hours = List<Hour>()
   for hour, solar in @village.supply.solar_wh {
-    charge -= min(charge, battery.standing_loss_w)
-    var drawn = 0, stored = 0
-    while drawn * (100 - battery.discharge_loss_percent) < (load[hour] - solar) * 100 { drawn += 1 }
-    while (stored + 1) * 100 <= (solar - load[hour]) * (100 - battery.charge_loss_percent) {
-      stored += 1
+    leaked = min(charge, battery.standing_loss_w)
+    charge -= leaked
+    spare = max(solar - load[hour], 0)
+    lacking = max(load[hour] - solar, 0)
+    var drawn = 0, sent = 0, stored = 0
+    while drawn * (100 - battery.discharge_loss_percent) < lacking * 100 { drawn += 1 }
+    while sent < spare and charge + stored < battery.capacity_wh {
+      sent += 1
+      stored = sent * (100 - battery.charge_loss_percent) / 100
     }
 
-    charge = min(charge + stored - drawn, battery.capacity_wh)
-    charges.push(charge)
+    charge += stored - drawn
+    lost = leaked + (sent - stored) + (drawn - lacking)
+    hours.push(Hour { lost, spilled: spare - sent, closing: charge })
   }
 
-  charges
+  hours
 }
+
+fn Model.charges(self, load: [Int]) -> List<Int> { @accounts(load).map(hour => hour.closing) }
 
 fn Model.load(self) -> List<Int> { @allowed.map(row => row.sum()) }
 
@@ -187,7 +196,8 @@ test "the plan is the one that dealing a watt-hour at a time gives" (seed: u32) 
   expect made.bookings.map(b => (Int(b.meter), b.start.map(start => Int(start)))) == booked
 
   model = Model { village, allowed }
-  expect made.flows.map(flow => Int(flow.closing)) == model.charges(model.load())
+  expect made.flows.map(f => Hour { lost: f.lost, spilled: f.spilled, closing: f.closing })
+    == model.accounts(model.load())
 }
 
 test "essentials get the same with every optional request withdrawn" (seed: u32) {

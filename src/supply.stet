@@ -74,6 +74,7 @@ pub spec fn Supply.is_flow_at(self, flow: Flow, load: [Int], hour: Int) -> Bool 
     and load.get(hour) == flow.delivered
     and flow.is_balanced()
     and (flow.spilled == 0 or flow.closing == @battery.capacity_wh)
+    and flow.spills_only_excess(@battery)
 }
 
 proof fn lighter_load_keeps_more(supply: Supply, lighter: [Int], heavier: [Int], hours: Int) {
