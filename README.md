@@ -90,6 +90,7 @@ They're stated in src/planner.stet, src/promises.stet and src/harms.stet.
 - The battery ends with the carry-over, or with all that the essentials leave, if that's less. From
   here on, to fit means to leave that too.
 - A home's basic allowance is only cut if it wouldn't fit even with no jobs and no extras.
+- The plan lists each job that was asked for once, unchanged and under its own meter, and no others.
 - A job that is given a start gets its full power for all its hours, within its window.
 - An extra is only cut if one more watt-hour wouldn't fit. Within an hour, a meter whose extra is
   cut gets as much for each of its shares as any other, apart from rounding by 1 Wh.
@@ -97,7 +98,7 @@ They're stated in src/planner.stet, src/promises.stet and src/harms.stet.
 ## What's only tested
 A slow model, which deals out one watt-hour at a time, has to give the same plans for generated
 villages. That covers how a shortage is spread over the hours, that essentials and basic allowances
-are cut evenly, that every job is tried, and which jobs run and when. Reading the file, printing the
+are cut evenly, and which jobs run and when. Reading the file, printing the
 plan and its warnings, and that planning ends without a panic are also only tested. A script replays
 the printed plans of large villages against an exact battery. Planning a day for 5,000 meters takes
 about 0.1 s.

@@ -11,6 +11,9 @@ pub data Booking {
 }
 
 pub fn Booking.wh_at(self, hour: Int) -> Wh {
+  claim result
+    == if @start is some(start) and start <= hour < start + @job.hours { @job.watts } else { 0 }
+
   if @start is some(start) { @job.wh_at(start, hour) } else { 0 }
 }
 
@@ -20,11 +23,36 @@ pub spec fn are_in_their_windows(bookings: [Booking]) -> Bool {
   }
 }
 
+// Each job has as many bookings under a meter as that meter asked for, and there are no others.
+pub spec fn are_the_jobs_of(bookings: [Booking], meters: [Meter]) -> Bool {
+  opaque
+
+  (every booking in bookings { booking.meter < meters.size }) and every i, meter in meters {
+    every job: Job {
+      bookings.count(b => b.meter == i and b.job == job) == meter.jobs.count_of(job)
+    }
+  }
+}
+
+// The two lists differ only in their starts.
+pub spec fn are_the_same_jobs(earlier: [Booking], later: [Booking]) -> Bool {
+  later.size == earlier.size and every at, booking in later {
+    booking.meter == earlier[at].meter and booking.job == earlier[at].job
+  }
+}
+
+pub proof fn same_jobs_stay_whole(earlier: [Booking], later: [Booking], meters: [Meter]) {
+  require are_the_jobs_of(earlier, meters), are_the_same_jobs(earlier, later)
+
+  claim are_the_jobs_of(later, meters)
+}
+
 // Returns every job, with no start yet, in the order that they're tried. Those who were cut most go
 // first. Among equals, the job with the fewest possible starts does, so that one which could run at
 // any time doesn't take another's only hours.
 pub fn queue_jobs(meters: [Meter]) -> List<Booking> {
   claim every booking in result { booking.start is none }
+  claim are_the_jobs_of(result, meters)
 
   var waiting = List<Booking>()
   for at, meter in meters {
@@ -55,7 +83,7 @@ pub spec fn has_booked(
 ) -> Bool {
   budget.extends(start)
     and budget.carry_over == start.carry_over
-    and booked.size == waiting.size
+    and are_the_same_jobs(waiting, booked)
     and (if are_in_their_windows(waiting) { are_in_their_windows(booked) })
     and every hour, wh in budget.load {
       wh - start.load[hour] == booked.sum(b => b.wh_at(hour)) - waiting.sum(b => b.wh_at(hour))

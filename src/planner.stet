@@ -1,7 +1,7 @@
 // The library's entry point. It grants one kind of use at a time, over the whole forecast, from the
 // most important to the least.
 import ./battery { Flow, Wh }
-import ./bookings { Booking, book_jobs, job_shares, queue_jobs }
+import ./bookings { Booking, book_jobs, job_shares, queue_jobs, same_jobs_stay_whole }
 import ./budget { Budget, stays_full }
 import ./harms
 import ./promises
@@ -18,7 +18,12 @@ pub data Plan {
   bookings: List<Booking>,
 }
 
-pub fn Allowance.total(self) -> Size { @essential + @basic + @job + @extra }
+// This is the figure that a meter is given, and the promises are about the sum of its parts.
+pub fn Allowance.total(self) -> Size {
+  claim result == @essential + @basic + @job + @extra
+
+  @essential + @basic + @job + @extra
+}
 
 pub fn plan(village: Village) -> Plan {
   claim village.supply.is_safe(promises.whole_load(result), promises.carry_over(village, result))
@@ -26,6 +31,7 @@ pub fn plan(village: Village) -> Plan {
   claim promises.clinics_come_first(village, result)
   claim promises.essentials_come_first(village, result)
   claim promises.basics_come_next(village, result)
+  claim promises.every_job_is_answered(village, result)
   claim promises.jobs_run_whole(result)
   claim promises.extras_get_the_rest(village, result)
   claim promises.extras_favor_those_cut(village, result)
@@ -43,6 +49,7 @@ pub fn plan(village: Village) -> Plan {
 
   // A job that the battery would carry could use up everyone's extras, so it waits for them.
   var bookings = queue_jobs(village.meters)
+  spec queue = bookings
   book_jobs(edit budget, edit bookings, :mostly_sun)
   extra_asks = asks(village, :extra)
   extra = ration(edit budget, extra_asks)
@@ -59,6 +66,7 @@ pub fn plan(village: Village) -> Plan {
 
   proof stays_full(after_clinics, after_essentials)
   proof stays_full(after_extras, budget)
+  proof same_jobs_stay_whole(queue, made.bookings, village.meters)
   prove promises.has_every_allowance(village, made)
 
   // This step keeps the next one quick.

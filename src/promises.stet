@@ -1,5 +1,6 @@
 // What a plan promises, in terms of the allowances that it hands out. `planner.plan` claims each
 // of these. None of this runs.
+import ./bookings { are_the_jobs_of }
 import ./planner { Allowance, Plan }
 import ./supply { Supply }
 import ./village { Meter, Village }
@@ -89,6 +90,12 @@ pub spec fn basics_come_next(village: Village, plan: Plan) -> Bool {
       )
     }
   }
+}
+
+// The bookings are the jobs that the village asked for: each once, unchanged and under its own
+// meter.
+pub spec fn every_job_is_answered(village: Village, plan: Plan) -> Bool {
+  are_the_jobs_of(plan.bookings, village.meters)
 }
 
 // A meter's allowances for jobs are exactly what its booked jobs use, from start to finish, and
