@@ -48,6 +48,8 @@ pub proof fn stays_full(earlier: Budget, later: Budget) {
 pub fn Budget.has_room(self, more: [Int]) -> Bool {
   require more.size == @load.size
 
+  claim result == @supply.is_safe(plus(@load, more), @carry_over)
+
   @is_safe(plus(@load, more))
 }
 

@@ -1,6 +1,7 @@
 // Finds the sunniest hours for a flexible job, such as milling.
 import ./battery { Wh }
 import ./budget { Budget }
+import ./job_rules { room_in }
 
 pub type HourCount = Size where it >= 1
 
@@ -50,12 +51,42 @@ pub fn place(edit budget: Budget, job: Job, source: Source) -> Size? {
     budget.load == old budget.load
   }
 
-  start = try job.possible_starts()
-    .filter(start => source == :sun_or_battery or is_mostly_sunny(budget, job, start))
-    .filter(start => budget.has_room(job.load_from(start)))
-    .max_by(start => sunshine(budget, job, start))
+  claim room_in(old budget).is_best_start(job, source, result)
+
+  start = try best_start(budget, job, source)
   if not budget.grant_all(job.load_from(start)) { panic("that start was found to fit") }
   start
+}
+
+fn best_start(budget: Budget, job: Job, source: Source) -> Size? {
+  require job.may_run.size == budget.load.size
+
+  spec room = room_in(budget)
+  claim room.is_best_start(job, source, result)
+  claim if result is some(start) { job.may_start(start) }
+
+  starts = List<Size>
+    .filled_by(job.may_run.size, hour => hour)
+    .filter(start => is_allowed(budget, job, source, start))
+  prove every start in starts { room.allows(job, source, start) }
+  prove every start in 0..job.may_run.size {
+    if room.allows(job, source, start) { starts.has(start) }
+  }
+
+  starts.max_by(start => {
+    (supplied, spare) = sunshine(budget, job, start)
+    (supplied, spare, -start)
+  })
+}
+
+fn is_allowed(budget: Budget, job: Job, source: Source, start: Size) -> Bool {
+  require job.may_run.size == budget.load.size
+
+  claim result == room_in(budget).allows(job, source, start)
+
+  if not job.may_start(start) { return false }
+  if source == :mostly_sun and not is_mostly_sunny(budget, job, start) { return false }
+  budget.has_room(job.load_from(start))
 }
 
 fn is_mostly_sunny(budget: Budget, job: Job, start: Size) -> Bool {
@@ -66,6 +97,9 @@ fn is_mostly_sunny(budget: Budget, job: Job, start: Size) -> Bool {
 // How much of the job the sun would supply directly, and then, to break ties, how much sun those
 // hours have to spare.
 fn sunshine(budget: Budget, job: Job, start: Size) -> (Int, Int) {
+  claim result.0 == room_in(budget).sun_for(job, start)
+  claim result.1 == room_in(budget).sun_during(job, start)
+
   var supplied = 0, spare = 0
   for hour in start..start + job.hours {
     unused = max(budget.supply.solar_wh[hour] - budget.load[hour], 0)

@@ -1,0 +1,58 @@
+// Where a job has to start, stated apart from the code that finds the place. None of this runs.
+import ./budget { Budget }
+import ./jobs { Job, Source }
+import ./supply { Supply }
+
+// What a job has to fit around: the load that was granted before it, and the carry-over.
+pub spec data Room { supply: Supply, load: List<Int>, carry_over: Int }
+
+pub spec fn room_in(budget: Budget) -> Room {
+  Room { supply: budget.supply, load: budget.load, carry_over: budget.carry_over }
+}
+
+pub spec fn Room.load_with(self, job: Job, start: Int) -> [Int] {
+  range_list(0, @load.size)
+    .map(hour => @load[hour] + if start <= hour < start + job.hours { job.watts } else { 0 })
+}
+
+// From this start, the job would be within its window and safe to the end of the forecast.
+pub spec fn Room.fits(self, job: Job, start: Int) -> Bool {
+  0 <= start <= job.may_run.size - job.hours
+    and (every hour in start..start + job.hours { job.may_run[hour] })
+    and @supply.is_safe(@load_with(job, start), @carry_over)
+}
+
+spec fn Room.spare_sun(self, hour: Int) -> Int {
+  max((@supply.solar_wh.get(hour) else 0) - (@load.get(hour) else 0), 0)
+}
+
+// How much of the job's energy spare sun would supply.
+pub spec fn Room.sun_for(self, job: Job, start: Int) -> Int {
+  range_list(start, start + job.hours).sum(hour => min(@spare_sun(hour), job.watts))
+}
+
+// All the spare sun in the job's hours, whether or not it could use it.
+pub spec fn Room.sun_during(self, job: Job, start: Int) -> Int {
+  range_list(start, start + job.hours).sum(hour => @spare_sun(hour))
+}
+
+pub spec fn Room.allows(self, job: Job, source: Source, start: Int) -> Bool {
+  @fits(job, start)
+    and (source == :sun_or_battery or 2 * @sun_for(job, start) >= job.watts * job.hours)
+}
+
+// A job has no start only if none is allowed. Otherwise it has the one at which spare sun supplies
+// the most of it, then the one with the most sun to spare, then the earliest.
+pub spec fn Room.is_best_start(self, job: Job, source: Source, chosen: Size?) -> Bool {
+  opaque
+
+  start = chosen else return every other in 0..job.may_run.size { not @allows(job, source, other) }
+
+  @allows(job, source, start) and every other in 0..job.may_run.size {
+    if @allows(job, source, other) { @rank(job, other) <= @rank(job, start) }
+  }
+}
+
+pub spec fn Room.rank(self, job: Job, start: Int) -> (Int, Int, Int) {
+  (@sun_for(job, start), @sun_during(job, start), -start)
+}
