@@ -92,6 +92,7 @@ They're stated in src/planner.stet, src/promises.stet and src/harms.stet.
 - A home's basic allowance is only cut if it wouldn't fit even with no jobs and no extras.
 - The plan lists each job that was asked for once, unchanged and under its own meter, and no others.
 - A job that is given a start gets its full power for all its hours, within its window.
+- A job is only left out if it couldn't be added to the finished plan at any start in its window.
 - An extra is only cut if one more watt-hour wouldn't fit. Within an hour, a meter whose extra is
   cut gets as much for each of its shares as any other, apart from rounding by 1 Wh.
 

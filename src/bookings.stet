@@ -1,6 +1,7 @@
 // Places all of the village's jobs, one at a time.
 import ./battery { Wh }
 import ./budget { Budget }
+import ./job_rules { room_in, still_fits_nowhere }
 import ./jobs { Job, Source, place }
 import ./village { Meter }
 
@@ -66,10 +67,30 @@ pub fn queue_jobs(meters: [Meter]) -> List<Booking> {
 // Tries to place each job that has no start yet.
 pub fn book_jobs(edit budget: Budget, edit bookings: List<Booking>, source: Source) {
   claim has_booked(old budget, old bookings, budget, bookings)
+  claim if source == :sun_or_battery {
+    every booking in bookings {
+      booking.start is not none or room_in(budget).fits_nowhere(booking.job)
+    }
+  }
 
   for at in 0..bookings.size {
+    invariant has_booked(old budget, old bookings, budget, bookings)
+    invariant if source == :sun_or_battery {
+      every done in 0..at {
+        bookings[done].start is not none or room_in(budget).fits_nowhere(bookings[done].job)
+      }
+    }
+
     if bookings[at].start is none {
+      spec before = room_in(budget)
       bookings[at].start = place(edit budget, bookings[at].job, source)
+      prove every done in 0..at {
+        if before.fits_nowhere(bookings[done].job) {
+          room_in(budget).fits_nowhere(bookings[done].job)
+        }
+      } by {
+        still_fits_nowhere(before, room_in(budget), bookings[done].job)
+      }
     }
   }
 }

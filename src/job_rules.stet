@@ -1,13 +1,21 @@
 // Where a job has to start, stated apart from the code that finds the place. None of this runs.
 import ./budget { Budget }
 import ./jobs { Job, Source }
-import ./supply { Supply }
+import ./supply { Supply, lighter_load_is_safe }
 
 // What a job has to fit around: the load that was granted before it, and the carry-over.
 pub spec data Room { supply: Supply, load: List<Int>, carry_over: Int }
 
 pub spec fn room_in(budget: Budget) -> Room {
   Room { supply: budget.supply, load: budget.load, carry_over: budget.carry_over }
+}
+
+// This is an earlier room, with more granted.
+pub spec fn Room.extends(self, earlier: Room) -> Bool {
+  @supply == earlier.supply
+    and @carry_over == earlier.carry_over
+    and @load.size == earlier.load.size
+    and every hour in 0..@load.size { 0 <= earlier.load[hour] <= @load[hour] }
 }
 
 pub spec fn Room.load_with(self, job: Job, start: Int) -> [Int] {
@@ -20,6 +28,12 @@ pub spec fn Room.fits(self, job: Job, start: Int) -> Bool {
   0 <= start <= job.may_run.size - job.hours
     and (every hour in start..start + job.hours { job.may_run[hour] })
     and @supply.is_safe(@load_with(job, start), @carry_over)
+}
+
+pub spec fn Room.fits_nowhere(self, job: Job) -> Bool {
+  opaque
+
+  every start in 0..job.may_run.size { not @fits(job, start) }
 }
 
 spec fn Room.spare_sun(self, hour: Int) -> Int {
@@ -55,4 +69,28 @@ pub spec fn Room.is_best_start(self, job: Job, source: Source, chosen: Size?) ->
 
 pub spec fn Room.rank(self, job: Job, start: Int) -> (Int, Int, Int) {
   (@sun_for(job, start), @sun_during(job, start), -start)
+}
+
+// What fits once more has been granted would have fitted before.
+pub proof fn fitted_before(earlier: Room, later: Room, job: Job, start: Int) {
+  require later.extends(earlier)
+
+  claim if later.fits(job, start) { earlier.fits(job, start) }
+
+  lighter_load_is_safe(
+    later.supply,
+    earlier.load_with(job, start),
+    later.load_with(job, start),
+    later.carry_over,
+  )
+}
+
+pub proof fn still_fits_nowhere(earlier: Room, later: Room, job: Job) {
+  require later.extends(earlier), earlier.fits_nowhere(job)
+
+  claim later.fits_nowhere(job)
+
+  prove every start in 0..job.may_run.size { not later.fits(job, start) } by {
+    fitted_before(earlier, later, job, start)
+  }
 }

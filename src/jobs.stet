@@ -52,6 +52,7 @@ pub fn place(edit budget: Budget, job: Job, source: Source) -> Size? {
   }
 
   claim room_in(old budget).is_best_start(job, source, result)
+  claim if result is none and source == :sun_or_battery { room_in(budget).fits_nowhere(job) }
 
   start = try best_start(budget, job, source)
   if not budget.grant_all(job.load_from(start)) { panic("that start was found to fit") }

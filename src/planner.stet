@@ -33,6 +33,7 @@ pub fn plan(village: Village) -> Plan {
   claim promises.basics_come_next(village, result)
   claim promises.every_job_is_answered(village, result)
   claim promises.jobs_run_whole(result)
+  claim promises.no_job_is_refused_that_fits(village, result)
   claim promises.extras_get_the_rest(village, result)
   claim promises.extras_favor_those_cut(village, result)
   claim harms.battery_is_never_run_down(village.supply.battery, result)

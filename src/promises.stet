@@ -1,6 +1,7 @@
 // What a plan promises, in terms of the allowances that it hands out. `planner.plan` claims each
 // of these. None of this runs.
 import ./bookings { are_the_jobs_of }
+import ./job_rules { Room }
 import ./planner { Allowance, Plan }
 import ./supply { Supply }
 import ./village { Meter, Village }
@@ -109,6 +110,16 @@ pub spec fn jobs_run_whole(plan: Plan) -> Bool {
         allowance.job == plan.bookings.sum(b => if b.meter == i { b.wh_at(hour) } else { 0 })
       }
     }
+}
+
+// A job is only left out if it couldn't be added to the plan at any start.
+pub spec fn no_job_is_refused_that_fits(village: Village, plan: Plan) -> Bool {
+  left = room_beside(whole_load(plan), village, plan)
+  every booking in plan.bookings { booking.start is not none or left.fits_nowhere(booking.job) }
+}
+
+pub spec fn room_beside(load: [Int], village: Village, plan: Plan) -> Room {
+  Room { supply: village.supply, load, carry_over: carry_over(village, plan) }
 }
 
 // An extra is only cut if one more watt-hour for it would be unsafe.
