@@ -93,13 +93,17 @@ They're stated in src/planner.stet, src/promises.stet and src/harms.stet.
 - The plan lists each job that was asked for once, unchanged and under its own meter, and no others.
 - A job that is given a start gets its full power for all its hours, within its window.
 - A job is only left out if it couldn't be added to the finished plan at any start in its window.
+- Jobs have their turns in order of days cut, and then of fewest possible starts. At its turn in
+  step 4 or 6, a job runs if any start is safe (and in step 4, at least half on spare sun). It takes
+  the one at which spare sun supplies the most of it, then the one with the most sun to spare, then
+  the earliest.
 - An extra is only cut if one more watt-hour wouldn't fit. Within an hour, a meter whose extra is
   cut gets as much for each of its shares as any other, apart from rounding by 1 Wh.
 
 ## What's only tested
 A slow model, which deals out one watt-hour at a time, has to give the same plans for generated
 villages. That covers how a shortage is spread over the hours, that essentials and basic allowances
-are cut evenly, and which jobs run and when. Reading the file, printing the
+are cut evenly, and that jobs which tie keep the file's order. Reading the file, printing the
 plan and its warnings, and that planning ends without a panic are also only tested. A script replays
 the printed plans of large villages against an exact battery. Planning a day for 5,000 meters takes
 about 0.1 s.

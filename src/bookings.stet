@@ -1,7 +1,7 @@
 // Places all of the village's jobs, one at a time.
 import ./battery { Wh }
 import ./budget { Budget }
-import ./job_rules { room_in, still_fits_nowhere }
+import ./job_rules { room_in, start_count, still_fits_nowhere, turn_is_kept }
 import ./jobs { Job, Source, place }
 import ./village { Meter }
 
@@ -46,6 +46,22 @@ pub proof fn same_jobs_stay_whole(earlier: [Booking], later: [Booking], meters: 
   require are_the_jobs_of(earlier, meters), are_the_same_jobs(earlier, later)
 
   claim are_the_jobs_of(later, meters)
+  claim if are_in_turn(earlier, meters) { are_in_turn(later, meters) }
+}
+
+// Days cut never rise along the list, and while they're equal the possible starts never fall.
+pub spec fn are_in_turn(bookings: [Booking], meters: [Meter]) -> Bool {
+  opaque
+
+  every later in 0..bookings.size {
+    every earlier in 0..later {
+      place_in_line(bookings[earlier], meters) <= place_in_line(bookings[later], meters)
+    }
+  }
+}
+
+spec fn place_in_line(booking: Booking, meters: [Meter]) -> (Int, Int) {
+  (0 - (meters.get(booking.meter)?.days_cut else 0), start_count(booking.job))
 }
 
 // Returns every job, with no start yet, in the order that they're tried. Those who were cut most go
@@ -54,6 +70,7 @@ pub proof fn same_jobs_stay_whole(earlier: [Booking], later: [Booking], meters: 
 pub fn queue_jobs(meters: [Meter]) -> List<Booking> {
   claim every booking in result { booking.start is none }
   claim are_the_jobs_of(result, meters)
+  claim are_in_turn(result, meters)
 
   var waiting = List<Booking>()
   for at, meter in meters {
@@ -66,7 +83,10 @@ pub fn queue_jobs(meters: [Meter]) -> List<Booking> {
 
 // Tries to place each job that has no start yet.
 pub fn book_jobs(edit budget: Budget, edit bookings: List<Booking>, source: Source) {
-  claim has_booked(old budget, old bookings, budget, bookings)
+  spec room = room_in(old budget)
+  spec waiting = old bookings
+  claim has_booked(old budget, waiting, budget, bookings)
+  claim room.is_round(source, waiting, bookings)
   claim if source == :sun_or_battery {
     every booking in bookings {
       booking.start is not none or room_in(budget).fits_nowhere(booking.job)
@@ -74,7 +94,9 @@ pub fn book_jobs(edit budget: Budget, edit bookings: List<Booking>, source: Sour
   }
 
   for at in 0..bookings.size {
-    invariant has_booked(old budget, old bookings, budget, bookings)
+    invariant has_booked(old budget, waiting, budget, bookings)
+    invariant every later in at..bookings.size { bookings[later] == waiting[later] }
+    invariant every done in 0..at { room.is_turn(source, waiting, bookings, done) }
     invariant if source == :sun_or_battery {
       every done in 0..at {
         bookings[done].start is not none or room_in(budget).fits_nowhere(bookings[done].job)
@@ -83,7 +105,15 @@ pub fn book_jobs(edit budget: Budget, edit bookings: List<Booking>, source: Sour
 
     if bookings[at].start is none {
       spec before = room_in(budget)
+      spec so_far = bookings
+      proof room_at_turn(old budget, waiting, budget, bookings, at)
       bookings[at].start = place(edit budget, bookings[at].job, source)
+      prove bookings[..at] == so_far[..at]
+      prove room.is_turn(source, waiting, bookings, at)
+      prove every done in 0..at { room.is_turn(source, waiting, bookings, done) } by {
+        turn_is_kept(room, source, waiting, so_far, bookings, done)
+      }
+
       prove every done in 0..at {
         if before.fits_nowhere(bookings[done].job) {
           room_in(budget).fits_nowhere(bookings[done].job)
@@ -92,6 +122,25 @@ pub fn book_jobs(edit budget: Budget, edit bookings: List<Booking>, source: Sour
         still_fits_nowhere(before, room_in(budget), bookings[done].job)
       }
     }
+  }
+}
+
+proof fn room_at_turn(
+  start: Budget,
+  waiting: [Booking],
+  budget: Budget,
+  booked: [Booking],
+  at: Int,
+) {
+  require has_booked(start, waiting, budget, booked), 0 <= at <= booked.size
+  require every later in at..booked.size { booked[later] == waiting[later] }
+
+  claim room_in(budget) == room_in(start).after_placing(waiting[..at], booked[..at])
+
+  prove booked[at..] == waiting[at..]
+  prove every hour, wh in budget.load {
+    wh - start.load[hour]
+      == booked[..at].sum(b => b.wh_at(hour)) - waiting[..at].sum(b => b.wh_at(hour))
   }
 }
 

@@ -1,7 +1,17 @@
 // Where a job has to start, stated apart from the code that finds the place. None of this runs.
+import ./bookings { Booking, are_the_same_jobs }
 import ./budget { Budget }
 import ./jobs { Job, Source }
 import ./supply { Supply, lighter_load_is_safe }
+
+spec fn is_in_window(job: Job, start: Int) -> Bool {
+  0 <= start <= job.may_run.size - job.hours
+    and every hour in start..start + job.hours { job.may_run[hour] }
+}
+
+pub spec fn start_count(job: Job) -> Int {
+  range_list(0, job.may_run.size).count(start => is_in_window(job, start))
+}
 
 // What a job has to fit around: the load that was granted before it, and the carry-over.
 pub spec data Room { supply: Supply, load: List<Int>, carry_over: Int }
@@ -25,9 +35,7 @@ pub spec fn Room.load_with(self, job: Job, start: Int) -> [Int] {
 
 // From this start, the job would be within its window and safe to the end of the forecast.
 pub spec fn Room.fits(self, job: Job, start: Int) -> Bool {
-  0 <= start <= job.may_run.size - job.hours
-    and (every hour in start..start + job.hours { job.may_run[hour] })
-    and @supply.is_safe(@load_with(job, start), @carry_over)
+  is_in_window(job, start) and @supply.is_safe(@load_with(job, start), @carry_over)
 }
 
 pub spec fn Room.fits_nowhere(self, job: Job) -> Bool {
@@ -69,6 +77,59 @@ pub spec fn Room.is_best_start(self, job: Job, source: Source, chosen: Size?) ->
 
 pub spec fn Room.rank(self, job: Job, start: Int) -> (Int, Int, Int) {
   (@sun_for(job, start), @sun_during(job, start), -start)
+}
+
+// In a round, each job that is still waiting has one turn, in order. It gets its best start around
+// the jobs that were placed before it, and those stay where they are.
+pub spec fn Room.is_round(self, source: Source, waiting: [Booking], booked: [Booking]) -> Bool {
+  opaque
+
+  are_the_same_jobs(waiting, booked)
+    and every at in 0..booked.size { @is_turn(source, waiting, booked, at) }
+}
+
+pub spec fn Room.is_turn(
+  self,
+  source: Source,
+  waiting: [Booking],
+  booked: [Booking],
+  at: Int,
+) -> Bool {
+  opaque
+
+  0 <= at < waiting.size == booked.size
+    and if waiting[at].start is none {
+      @after_placing(waiting[..at], booked[..at])
+        .is_best_start(booked[at].job, source, booked[at].start)
+    } else {
+      booked[at].start == waiting[at].start
+    }
+}
+
+// The room with the jobs added that have a start in `booked` and had none in `waiting`.
+pub spec fn Room.after_placing(self, waiting: [Booking], booked: [Booking]) -> Room {
+  load = range_list(0, @supply.solar_wh.size).map(hour => {
+    (@load.get(hour) else 0) + booked.sum(b => b.wh_at(hour)) - waiting.sum(b => b.wh_at(hour))
+  })
+
+  Room { ..self, load }
+}
+
+// Later turns don't change what an earlier one had to choose from.
+pub proof fn turn_is_kept(
+  room: Room,
+  source: Source,
+  waiting: [Booking],
+  earlier: [Booking],
+  later: [Booking],
+  at: Int,
+) {
+  require room.is_turn(source, waiting, earlier, at), later.size == earlier.size
+  require every done in 0..=at { later[done] == earlier[done] }
+
+  claim room.is_turn(source, waiting, later, at)
+
+  prove later[..at] == earlier[..at]
 }
 
 // What fits once more has been granted would have fitted before.

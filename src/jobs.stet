@@ -1,7 +1,7 @@
 // Finds the sunniest hours for a flexible job, such as milling.
 import ./battery { Wh }
 import ./budget { Budget }
-import ./job_rules { room_in }
+import ./job_rules { room_in, start_count }
 
 pub type HourCount = Size where it >= 1
 
@@ -21,6 +21,8 @@ pub fn Job.may_start(self, start: Size) -> Bool {
 }
 
 pub fn Job.possible_starts(self) -> List<Size> {
+  claim result.size == start_count(self)
+
   List<Size>.filled_by(@may_run.size, hour => hour).filter(start => @may_start(start))
 }
 

@@ -4,6 +4,7 @@ import ./battery { Flow, Wh }
 import ./bookings { Booking, book_jobs, job_shares, queue_jobs, same_jobs_stay_whole }
 import ./budget { Budget, stays_full }
 import ./harms
+import ./job_rules { room_in }
 import ./promises
 import ./rationing { Asks, ration }
 import ./shares { Ask, is_fair }
@@ -34,6 +35,8 @@ pub fn plan(village: Village) -> Plan {
   claim promises.every_job_is_answered(village, result)
   claim promises.jobs_run_whole(result)
   claim promises.no_job_is_refused_that_fits(village, result)
+  claim promises.jobs_take_turns(village, result)
+  claim promises.jobs_move_into_the_sun(village, result)
   claim promises.extras_get_the_rest(village, result)
   claim promises.extras_favor_those_cut(village, result)
   claim harms.battery_is_never_run_down(village.supply.battery, result)
@@ -52,6 +55,7 @@ pub fn plan(village: Village) -> Plan {
   var bookings = queue_jobs(village.meters)
   spec queue = bookings
   book_jobs(edit budget, edit bookings, :mostly_sun)
+  spec ahead = bookings
   extra_asks = asks(village, :extra)
   extra = ration(edit budget, extra_asks)
   spec after_extras = budget
@@ -91,6 +95,17 @@ pub fn plan(village: Village) -> Plan {
     fair_row_favors_those_cut(village.meters, row, hour, extra_asks[hour], extra[hour])
   }
 
+  prove promises.carry_over(village, made) == budget.carry_over
+  prove queue == made.bookings.map(booking => Booking { ..booking, start: none })
+  prove room_in(after_basics) == promises.room_beside(promises.lifeline_load(made), village, made)
+  prove every hour, wh in after_extras.load {
+    wh == promises.load_without_jobs(made)[hour] + ahead.sum(b => b.wh_at(hour))
+  }
+
+  prove room_in(after_extras)
+    == promises.room_beside(promises.load_without_jobs(made), village, made)
+      .after_placing([], ahead)
+  prove promises.comes_from_two_rounds(village, made, ahead)
   proof harms.safe_load_spares_battery(village.supply, made, budget.load, budget.carry_over)
   proof harms.first_place_is_enough(village, made)
   made
@@ -135,6 +150,8 @@ fn side_by_side(
 
   claim result.sum(a => a.essential) == clinic.sum() + others.sum()
   claim result.sum(a => a.essential + a.basic) == clinic.sum() + others.sum() + basic.sum()
+  claim result.sum(a => a.essential + a.basic + a.extra)
+    == clinic.sum() + others.sum() + basic.sum() + extra.sum()
   claim result.sum(a => a.essential + a.basic + a.job + a.extra)
     == clinic.sum() + others.sum() + basic.sum() + jobs.sum() + extra.sum()
 

@@ -1,6 +1,6 @@
 // What a plan promises, in terms of the allowances that it hands out. `planner.plan` claims each
 // of these. None of this runs.
-import ./bookings { are_the_jobs_of }
+import ./bookings { Booking, are_in_turn, are_the_jobs_of }
 import ./job_rules { Room }
 import ./planner { Allowance, Plan }
 import ./supply { Supply }
@@ -18,6 +18,10 @@ pub spec fn essential_load(plan: Plan) -> [Int] {
 
 pub spec fn lifeline_load(plan: Plan) -> [Int] {
   plan.allowances.map(row => row.sum(a => a.essential + a.basic))
+}
+
+pub spec fn load_without_jobs(plan: Plan) -> [Int] {
+  plan.allowances.map(row => row.sum(a => a.essential + a.basic + a.extra))
 }
 
 pub spec fn clinic_load(village: Village, plan: Plan) -> [Int] {
@@ -116,6 +120,27 @@ pub spec fn jobs_run_whole(plan: Plan) -> Bool {
 pub spec fn no_job_is_refused_that_fits(village: Village, plan: Plan) -> Bool {
   left = room_beside(whole_load(plan), village, plan)
   every booking in plan.bookings { booking.start is not none or left.fits_nowhere(booking.job) }
+}
+
+// Jobs have their turns in order of days cut, and then of fewest possible starts.
+pub spec fn jobs_take_turns(village: Village, plan: Plan) -> Bool {
+  are_in_turn(plan.bookings, village.meters)
+}
+
+// Every start comes from two rounds. The first comes straight after the basic allowances, and takes
+// only starts that are mostly on sun. It gives the bookings `ahead`. The second follows the extras.
+pub spec fn jobs_move_into_the_sun(village: Village, plan: Plan) -> Bool {
+  any ahead: List<Booking> { comes_from_two_rounds(village, plan, ahead) }
+}
+
+pub spec fn comes_from_two_rounds(village: Village, plan: Plan, ahead: [Booking]) -> Bool {
+  opaque
+
+  queue = plan.bookings.map(booking => Booking { ..booking, start: none })
+  before_extras = room_beside(lifeline_load(plan), village, plan)
+  after_extras = room_beside(load_without_jobs(plan), village, plan).after_placing([], ahead)
+  before_extras.is_round(:mostly_sun, queue, ahead)
+    and after_extras.is_round(:sun_or_battery, ahead, plan.bookings)
 }
 
 pub spec fn room_beside(load: [Int], village: Village, plan: Plan) -> Room {
