@@ -97,6 +97,8 @@ They're stated in src/planner.stet, src/promises.stet and src/harms.stet.
   step 4 or 6, a job runs if any start is safe (and in step 4, at least half on spare sun). It takes
   the one at which spare sun supplies the most of it, then the one with the most sun to spare, then
   the earliest.
+- No job could be moved to a safe start where spare sun would supply more of it than the sun that
+  essentials and basic allowances leave in its own hours.
 - An extra is only cut if one more watt-hour wouldn't fit. Within an hour, a meter whose extra is
   cut gets as much for each of its shares as any other, apart from rounding by 1 Wh.
 

@@ -41,6 +41,7 @@ pub fn plan(village: Village) -> Plan {
   claim promises.extras_favor_those_cut(village, result)
   claim harms.battery_is_never_run_down(village.supply.battery, result)
   claim harms.no_essential_goes_without(village, result)
+  claim harms.no_job_misses_the_sun(village, result)
 
   var budget = Budget.new(village.supply)
   clinic = ration(edit budget, asks(village, :clinic))
@@ -108,6 +109,7 @@ pub fn plan(village: Village) -> Plan {
   prove promises.comes_from_two_rounds(village, made, ahead)
   proof harms.safe_load_spares_battery(village.supply, made, budget.load, budget.carry_over)
   proof harms.first_place_is_enough(village, made)
+  proof harms.two_rounds_miss_no_sun(village, made, queue, ahead, room_in(after_extras))
   made
 }
 
