@@ -90,6 +90,8 @@ They're stated in src/planner.stet, src/promises.stet and src/harms.stet.
 - The battery ends with the carry-over, or with all that the essentials leave, if that's less. From
   here on, to fit means to leave that too.
 - A home's basic allowance is only cut if it wouldn't fit even with no jobs and no extras.
+- Within an hour, homes' basic allowances differ by at most 1 Wh. A meter whose essentials are cut
+  gets no less than any other of its rank (clinics, or the rest), apart from 1 Wh.
 - The plan lists each job that was asked for once, unchanged and under its own meter, and no others.
 - A job that is given a start gets its full power for all its hours, within its window.
 - A job is only left out if it couldn't be added to the finished plan at any start in its window.
@@ -104,8 +106,8 @@ They're stated in src/planner.stet, src/promises.stet and src/harms.stet.
 
 ## What's only tested
 A slow model, which deals out one watt-hour at a time, has to give the same plans for generated
-villages. That covers how a shortage is spread over the hours, that essentials and basic allowances
-are cut evenly, and that jobs which tie keep the file's order. Reading the file, printing the
+villages. That covers how a shortage is spread over the hours,
+and that jobs which tie keep the file's order. Reading the file, printing the
 plan and its warnings, and that planning ends without a panic are also only tested. A script replays
 the printed plans of large villages against an exact battery. Planning a day for 5,000 meters takes
 about 0.1 s.

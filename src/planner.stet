@@ -32,6 +32,7 @@ pub fn plan(village: Village) -> Plan {
   claim promises.clinics_come_first(village, result)
   claim promises.essentials_come_first(village, result)
   claim promises.basics_come_next(village, result)
+  claim promises.lifelines_are_cut_evenly(village, result)
   claim promises.every_job_is_answered(village, result)
   claim promises.jobs_run_whole(result)
   claim promises.no_job_is_refused_that_fits(village, result)
@@ -94,6 +95,12 @@ pub fn plan(village: Village) -> Plan {
     promises.favors_those_cut(village.meters, row, hour)
   } by {
     fair_row_favors_those_cut(village.meters, row, hour, extra_asks[hour], extra[hour])
+  }
+
+  prove every hour, row in made.allowances {
+    promises.is_cut_evenly(village.meters, row, hour)
+  } by {
+    fair_rows_are_even(village, row, hour, clinic[hour], others[hour], basic[hour])
   }
 
   prove promises.carry_over(village, made) == budget.carry_over
@@ -189,4 +196,21 @@ proof fn fair_row_favors_those_cut(
   }
 
   claim promises.favors_those_cut(meters, row, hour)
+}
+
+proof fn fair_rows_are_even(
+  village: Village,
+  row: [Allowance],
+  hour: Size,
+  clinic: [Wh],
+  others: [Wh],
+  basic: [Wh],
+) {
+  require hour < village.supply.solar_wh.size, row.size == village.meters.size
+  require is_fair(village.meters.map(meter => ask(village, :clinic, meter, hour)), clinic)
+  require is_fair(village.meters.map(meter => ask(village, :other_essential, meter, hour)), others)
+  require is_fair(village.meters.map(meter => ask(village, :basic, meter, hour)), basic)
+  require every i, a in row { a.essential == clinic[i] + others[i] and a.basic == basic[i] }
+
+  claim promises.is_cut_evenly(village.meters, row, hour)
 }

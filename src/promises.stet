@@ -97,6 +97,25 @@ pub spec fn basics_come_next(village: Village, plan: Plan) -> Bool {
   }
 }
 
+// Within an hour, no home's basic allowance is more than 1 Wh above another's. A meter whose
+// essentials are cut has within 1 Wh of any other of its rank, which is clinics or the rest.
+pub spec fn lifelines_are_cut_evenly(village: Village, plan: Plan) -> Bool {
+  every hour, row in plan.allowances { is_cut_evenly(village.meters, row, hour) }
+}
+
+pub spec fn is_cut_evenly(meters: [Meter], row: [Allowance], hour: Int) -> Bool {
+  opaque
+
+  row.size == meters.size and every i, meter in meters {
+    every j, other in meters {
+      is_cut = meter.essential_wh.get(hour) != row[i].essential
+      has_same_rank = (meter.kind == :clinic) == (other.kind == :clinic)
+      (meter.kind != :home or row[j].basic <= row[i].basic + 1)
+        and if is_cut and has_same_rank { row[j].essential <= row[i].essential + 1 }
+    }
+  }
+}
+
 // The bookings are the jobs that the village asked for: each once, unchanged and under its own
 // meter.
 pub spec fn every_job_is_answered(village: Village, plan: Plan) -> Bool {
