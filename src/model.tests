@@ -1,11 +1,10 @@
 // Compares the planner with a slow model that deals out one watt-hour at a time. The model is
 // written from the rules in README.md, and calls none of the planner's code.
-import random
-import ./battery { Battery, Wh }
+import ./battery { Wh }
+import ./helpers { busy_village, most_asked, small_village }
 import ./jobs { Job }
 import ./planner { plan }
-import ./supply { Supply }
-import ./village { Kind, Meter, Village }
+import ./village { Meter, Village }
 
 type Table = List<List<Int>>  // by hour and then by meter
 
@@ -139,57 +138,7 @@ fn modeled(village: Village) -> (Table, List<(Int, Int?)>) {
   (model.allowed, booked)
 }
 
-const most_asked = 12
-
-// About half of the figures are zero.
-fn some_figures(edit rng: random.Rng, hours: Size, most: Wh) -> List<Wh> {
-  List<Wh>.filled_by(hours, _ => rng.below(2) * rng.below(most + 1))
-}
-
-// The sizes are chosen so that the energy may run out at any kind of use.
-fn small_village(seed: u32) -> Village {
-  var rng = random.new(seed), meters = List<Meter>()
-  hours = 1 + rng.below(5)
-  for _ in 0..1 + rng.below(4) {
-    meters.push(Meter {
-      name: "meter",
-      kind: Kind.all[rng.below(3)],
-      days_cut: rng.below(2) * rng.below(8),
-      essential_wh: some_figures(edit rng, hours, 6),
-      extra_wh: some_figures(edit rng, hours, most_asked),
-      jobs: List.filled_by(rng.below(3), _ => Job {
-        name: "job",
-        watts: rng.below(12),
-        hours: 1 + rng.below(2),
-        may_run: List.filled_by(hours, _ => rng.below(4) > 0),
-      }),
-    })
-  }
-
-  capacity_wh = rng.below(120)
-  battery = Battery {
-    capacity_wh,
-    charge_wh: rng.below(capacity_wh + 1),
-    reserve_wh: rng.below(capacity_wh / 3 + 1),
-    charge_loss_percent: rng.below(40),
-    discharge_loss_percent: rng.below(40),
-    standing_loss_w: rng.below(3),
-  }
-
-  Village {
-    supply: Supply {
-      battery,
-      inverter_w: rng.below(40),
-      solar_wh: some_figures(edit rng, hours, 50),
-    },
-    basic_wh: some_figures(edit rng, hours, 6),
-    carry_over_wh: rng.below(2) * rng.below(40),
-    meters,
-  }
-}
-
-test "the plan is the one that dealing a watt-hour at a time gives" (seed: u32) {
-  village = small_village(seed)
+fn expect_as_modeled(village: Village) {
   made = plan(village)
   (allowed, booked) = modeled(village)
   expect made.allowances.map(row => row.map(allowance => Int(allowance.total()))) == allowed
@@ -198,6 +147,14 @@ test "the plan is the one that dealing a watt-hour at a time gives" (seed: u32) 
   model = Model { village, allowed }
   expect made.flows.map(f => Hour { lost: f.lost, spilled: f.spilled, closing: f.closing })
     == model.accounts(model.load())
+}
+
+test "the plan is the one that dealing a watt-hour at a time gives" (seed: u32) {
+  expect_as_modeled(small_village(seed))
+}
+
+test "so is the plan for a whole day, with dozens of jobs" (seed: u32) {
+  expect_as_modeled(busy_village(seed))
 }
 
 test "essentials get the same with every optional request withdrawn" (seed: u32) {
