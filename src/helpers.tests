@@ -28,15 +28,15 @@ fn some_figures(edit rng: random.Rng, hours: Size, most: Wh) -> List<Wh> {
 pub fn small_village(seed: u32) -> Village {
   var rng = random.new(seed), meters = List<Meter>()
   hours = 1 + rng.below(5)
-  for _ in 0..1 + rng.below(4) {
+  for number in 0..1 + rng.below(4) {
     meters.push(Meter {
-      name: "meter",
+      name: "meter {number}",
       kind: Kind.all[rng.below(3)],
       days_cut: rng.below(2) * rng.below(8),
       essential_wh: some_figures(edit rng, hours, 6),
       extra_wh: some_figures(edit rng, hours, most_asked),
-      jobs: List.filled_by(rng.below(3), _ => Job {
-        name: "job",
+      jobs: List.filled_by(rng.below(3), at => Job {
+        name: "job {at}",
         watts: rng.below(12),
         hours: 1 + rng.below(2),
         may_run: List.filled_by(hours, _ => rng.below(4) > 0),
