@@ -84,14 +84,13 @@ fn battery_table(village: Village, plan: Plan, start_hour: ClockHour) -> Text {
     rows.push([clock(start_hour + hour)] + figures.map(figure))
   }
 
-  opening = village.supply.battery.charge_wh
   totals = [
-    Int(opening),
+    Int(village.supply.battery.charge_wh),
     plan.flows.sum(flow => Int(flow.solar)),
     plan.flows.sum(flow => Int(flow.delivered)),
     plan.flows.sum(flow => Int(flow.lost)),
     plan.flows.sum(flow => Int(flow.spilled)),
-    plan.flows.last()?.closing else opening,
+    final_charge(village, plan),
   ]
   rows.push(["total"] + totals.map(figure))
   number_table(rows)
@@ -146,8 +145,21 @@ pub fn as_csv(village: Village, plan: Plan, start_hour: ClockHour) -> Text {
 // What the operator has to act on, as by starting a generator. Cuts to optional uses are expected,
 // so they aren't listed.
 pub fn warnings(village: Village, plan: Plan, start_hour: ClockHour) -> List<Text> {
+  // There's one for each meter that lacks any of its essentials, one if any hour ends under the
+  // reserve, one if the battery ends under the carry-over, and no others.
+  spec battery = village.supply.battery
+  spec is_under_reserve = any flow in plan.flows { flow.closing < battery.reserve_wh }
+  spec is_under_carry_over =
+    (plan.flows.last()?.closing else battery.charge_wh) < village.carry_over_wh
+  claim result.size
+    == meters_short(village, plan, village.meters.size)
+      + (if is_under_reserve { 1 } else { 0 })
+      + (if is_under_carry_over { 1 } else { 0 })
+
   var found = List<Text>()
   for i, meter in village.meters {
+    invariant found.size == meters_short(village, plan, i)
+
     gaps = List.filled_by(
       plan.allowances.size,
       hour => meter.essential_wh[hour] - plan.allowances[hour][i].essential,
@@ -166,11 +178,27 @@ pub fn warnings(village: Village, plan: Plan, start_hour: ClockHour) -> List<Tex
     )
   }
 
-  if plan.flows.last() is some(last) and last.closing < village.carry_over_wh {
-    found.push("the battery ends {village.carry_over_wh - last.closing} Wh short of its carry-over")
+  lacking = village.carry_over_wh - final_charge(village, plan)
+  if lacking > 0 {
+    found.push("the battery ends {lacking} Wh short of its carry-over")
   }
 
   found
+}
+
+fn final_charge(village: Village, plan: Plan) -> Int {
+  plan.flows.last()?.closing else village.supply.battery.charge_wh
+}
+
+// How many of the first `count` meters get less than their essentials in some hour.
+spec fn meters_short(village: Village, plan: Plan, count: Int) -> Int {
+  range_list(0, count).count(i => is_short(village, plan, i))
+}
+
+spec fn is_short(village: Village, plan: Plan, i: Int) -> Bool {
+  village.meters.get(i) is some(meter) and any hour, row in plan.allowances {
+    (row.get(i)?.essential else 0) < (meter.essential_wh.get(hour) else 0)
+  }
 }
 
 // These count time in hours from the midnight before the plan begins.

@@ -1,5 +1,5 @@
 import ./battery { Battery, Wh }
-import ./helpers { busy_village, small_village }
+import ./helpers { busy_village, ideal_battery, small_village }
 import ./jobs { HourCount, Job }
 import ./planner { plan }
 import ./supply { Supply }
@@ -172,4 +172,74 @@ test "the battery's table gives each hour's accounts, and totals that balance" (
   total[5] = total[0] + total[1] - total[2] - total[3] - total[4]
   cells.push(["total"] + total.map(cell))
   expect printed_table(as_tables(village, made, start_hour), "Battery (Wh)") == cells
+}
+
+// The reserve's and the carry-over's warnings are worked out from other plans than the one that's
+// printed: one with nothing switched on, and one with only the essentials.
+fn due_warnings(village: Village, made: Plan, start_hour: ClockHour) -> List<Text> {
+  var due = List<Text>()
+  for i, meter in village.meters {
+    var lacking = 0, first = 0
+    for hour, asked in meter.essential_wh {
+      if lacking == 0 { first = hour }
+      lacking += asked - made.allowances[hour][i].essential
+    }
+
+    since = moment(start_hour, first)
+    if lacking > 0 {
+      due.push("{meter.name} is {lacking} Wh short of its essentials, starting {since}")
+    }
+  }
+
+  for hour, flow in plan(Village { ..village, meters: [] }).flows {
+    if flow.closing >= village.supply.battery.reserve_wh { continue }
+    end = moment(start_hour, hour + 1)
+    due.push("even with nothing switched on, the battery is under its reserve {end}")
+    break
+  }
+
+  nothing = List<Wh>.filled(village.basic_wh.size, 0)
+  meters = village.meters.map(meter => Meter { ..meter, extra_wh: nothing, jobs: [] })
+  flows = plan(Village { ..village, basic_wh: nothing, meters }).flows
+  missing = village.carry_over_wh - flows[flows.size - 1].closing
+  if missing > 0 {
+    due.push("the battery ends {missing} Wh short of its carry-over")
+  }
+
+  due
+}
+
+test "there's a warning for just what falls short, and the tables begin with them all" (
+  seed: u32,
+  start_hour: ClockHour,
+) {
+  village = generated(seed)
+  made = plan(village)
+  due = due_warnings(village, made, start_hour)
+  expect warnings(village, made, start_hour) == due
+
+  sections = as_tables(village, made, start_hour).split_text("\n\n").map(text => Text(text))
+  expect sections.first_items(due.size) == due.map(warning => "WARNING: {warning}")
+  expect sections[due.size].starts_with("Allowances")
+}
+
+test "generated villages have every mix of warnings" {
+  var mixes = Set<List<Bool>>()
+  for seed in 0..400 {
+    village = generated(u32(seed))
+    found = warnings(village, plan(village), 0).join("\n")
+    _ = mixes.add([
+      found.contains("essentials"),
+      found.contains("reserve"),
+      found.contains("carry"),
+    ])
+  }
+
+  expect mixes.size == 8
+}
+
+test "a plan of no hours still warns of the carry-over" {
+  supply = Supply { battery: ideal_battery(1000, 300), inverter_w: 0, solar_wh: [] }
+  village = Village { supply, basic_wh: [], carry_over_wh: 301, meters: [] }
+  expect warnings(village, plan(village), 0) == ["the battery ends 1 Wh short of its carry-over"]
 }
