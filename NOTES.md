@@ -40,4 +40,6 @@
   on each day of the forecast. Equal times are refused. Uses that overlap add up.
 - Unknown fields are refused, and so are two meters whose names differ only in case or in spaces at
   the ends.
+- A control character in a name is printed as U+FFFD in the tables and their warnings, and escaped
+  on standard error. The CSV keeps names as they were given.
 - The program keeps no history. The operator supplies `days_cut` each day.

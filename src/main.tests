@@ -89,3 +89,16 @@ test "a job far longer than the plan is reported, and doesn't overflow" with sce
     expect outcome.exit_code == 0 and outcome.stdout.contains("600/9223372036854776428")
   })
 }
+
+test "a meter's name can't add a line to the tables, or send the terminal a command"
+    with scenarios {
+  with_tool(() => {
+    short = small.replace(`"charge_wh": 600`, `"charge_wh": 410`)
+    plain = run_command("", input: short)
+    forged = run_command("", input: short.replace(`"Clinic"`, `"Clinic\nAll is well\u001b[8m"`))
+    expect forged.exit_code == 1
+    expect forged.stdout.lines().size == plain.stdout.lines().size
+    expect forged.stderr.lines().size == 1
+    expect not (forged.stdout + forged.stderr).bytes.has(0x1b)
+  })
+}

@@ -8,7 +8,9 @@ import ./village_file { ClockHour }
 
 // The whole plan, for the operator to read.
 pub fn as_tables(village: Village, plan: Plan, start_hour: ClockHour) -> Text {
-  var sections = warnings(village, plan, start_hour).map(warning => "WARNING: {warning}\n")
+  // A warning may name a meter, so it's made a table of one cell, which masks control characters.
+  var sections = warnings(village, plan, start_hour)
+    .map(warning => unicode.format_table([["WARNING: {warning}"]], []))
   sections.push(
     "Allowances (Wh in the hour that begins at each time)\n"
       + allowance_table(village, plan, start_hour)
