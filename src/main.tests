@@ -1,5 +1,10 @@
 // These tests run the real main on a simulated machine.
 import server/scenarios { CommandResult, run_command, start_command }
+import ./battery { Wh }
+import ./helpers { small_village }
+import ./jobs { Job }
+import ./village { Meter, Village }
+import ./village_file { ClockHour }
 
 const small: Str = embed "../test/small.json"
 const small_tables: Str = embed "../test/small.txt"
@@ -100,5 +105,75 @@ test "a meter's name can't add a line to the tables, or send the terminal a comm
     expect forged.stdout.lines().size == plain.stdout.lines().size
     expect forged.stderr.lines().size == 1
     expect not (forged.stdout + forged.stderr).bytes.has(0x1b)
+  })
+}
+
+// One use for each hour.
+fn uses(figures: [Wh], start_hour: ClockHour) -> Text {
+  entries = List.filled_by(figures.size, hour => {
+    time = (start_hour + hour) % 24
+    "\{\"watts\": {figures[hour]}, \"from\": {time}, \"to\": {time + 1}}"
+  })
+
+  "[{entries.join(", ")}]"
+}
+
+// The file for a village of at most a day, whose jobs may run at any time.
+fn as_file(village: Village, start_hour: ClockHour) -> Text {
+  battery = village.supply.battery
+  meters = village.meters.map(meter => {
+    jobs = meter.jobs.map(job => """
+      \{"name": "{job.name}", "watts": {job.watts}, "hours": {job.hours}}
+      """)
+    """
+      \{"name": "{meter.name}", "kind": "{meter.kind.name}", "days_cut": {meter.days_cut},
+       "essential": {uses(meter.essential_wh, start_hour)},
+       "extra": {uses(meter.extra_wh, start_hour)}, "jobs": [{jobs.join(", ")}]}
+      """
+  })
+
+  """
+    \{"start_hour": {start_hour}, "inverter_w": {village.supply.inverter_w},
+     "solar_wh": {village.supply.solar_wh}, "carry_over_wh": {village.carry_over_wh},
+     "battery": \{"capacity_wh": {battery.capacity_wh}, "charge_wh": {battery.charge_wh},
+       "reserve_wh": {battery.reserve_wh}, "standing_loss_w": {battery.standing_loss_w},
+       "charge_loss_percent": {battery.charge_loss_percent},
+       "discharge_loss_percent": {battery.discharge_loss_percent}},
+     "basic": {uses(village.basic_wh, start_hour)}, "meters": [{meters.join(", ")}]}
+    """
+}
+
+fn with_open_windows(village: Village) -> Village {
+  always_open = List.filled(village.basic_wh.size, true)
+  meters = village.meters.map(meter => Meter {
+    ..meter,
+    jobs: meter.jobs.map(job => Job { ..job, may_run: always_open }),
+  })
+
+  Village { ..village, meters }
+}
+
+test "any village's file gets its plan, and exit code 1 just when something falls short" (
+  seed: u32,
+  start_hour: ClockHour,
+) with scenarios {
+  village = with_open_windows(small_village(seed))
+  made = planner.plan(village)
+  essentials = made.allowances.sum(row => row.sum(allowance => Int(allowance.essential)))
+  charges = made.flows.map(flow => flow.closing)
+  falls_short = essentials < village.meters.sum(meter => meter.essential_wh.sum(wh => Int(wh)))
+    or charges.any(charge => charge < village.supply.battery.reserve_wh)
+    or charges[charges.size - 1] < village.carry_over_wh
+
+  exit_code = if falls_short { 1 } else { 0 }
+  stderr = report.warnings(village, made, start_hour)
+    .map(warning => "minigrid: warning: {warning}\n")
+    .join("")
+  with_tool(() => {
+    input = as_file(village, start_hour)
+    expect run_command("", input)
+      == CommandResult { exit_code, stderr, stdout: report.as_tables(village, made, start_hour) }
+    expect run_command("--csv", input)
+      == CommandResult { exit_code, stderr, stdout: report.as_csv(village, made, start_hour) }
   })
 }

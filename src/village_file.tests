@@ -81,3 +81,29 @@ test "a mistake is refused, with where and why" {
   expect refusal(`"watts": 50`, `"watts": 1000000000`)
     == `the uses of Clinic add up to more than 1,000,000,000 W`
 }
+
+test "every span by the clock covers the hours from its start up to its end" {
+  from = each(0..24)
+  to = each(0..=24)
+  if from == to { return }
+
+  // The plan begins at 22:00, and lasts two days.
+  var covered = List.filled(48, false), time = from
+  loop {
+    covered[(time + 2) % 24] = true
+    covered[(time + 2) % 24 + 24] = true
+    time += 1
+    if time % 24 == to % 24 { break }
+  }
+
+  span = "\"from\": {from}, \"to\": {to}"
+  village = load(
+    sample
+      .replace("[1, 2, 3, 4]", "[0{", 0".repeat(47)}]")
+      .replace(`"from": 0, "to": 6`, "JOB")
+      .replace(`"from": 18, "to": 23`, span)
+      .replace("JOB", span)
+  ).village
+  expect village.basic_wh.map(wh => wh == 20) == covered
+  expect village.meters[1].jobs[0].may_run == covered
+}
