@@ -1,7 +1,7 @@
 // Places all of the village's jobs, one at a time.
 import ./battery { Wh }
 import ./budget { Budget }
-import ./job_rules { room_in, start_count, still_fits_nowhere, turn_is_kept }
+import ./job_rules { room_in, start_count, still_fits_nowhere }
 import ./jobs { Job, Source, place }
 import ./village { Meter }
 
@@ -95,8 +95,9 @@ pub fn book_jobs(edit budget: Budget, edit bookings: List<Booking>, source: Sour
 
   for at in 0..bookings.size {
     invariant has_booked(old budget, waiting, budget, bookings)
-    invariant every later in at..bookings.size { bookings[later] == waiting[later] }
     invariant every done in 0..at { room.is_turn(source, waiting, bookings, done) }
+
+    // A job that fitted nowhere at its turn still doesn't, since the load only grows.
     invariant if source == :sun_or_battery {
       every done in 0..at {
         bookings[done].start is not none or room_in(budget).fits_nowhere(bookings[done].job)
@@ -105,14 +106,8 @@ pub fn book_jobs(edit budget: Budget, edit bookings: List<Booking>, source: Sour
 
     if bookings[at].start is none {
       spec before = room_in(budget)
-      spec so_far = bookings
       proof room_at_turn(old budget, waiting, budget, bookings, at)
       bookings[at].start = place(edit budget, bookings[at].job, source)
-      prove bookings[..at] == so_far[..at]
-      prove room.is_turn(source, waiting, bookings, at)
-      prove every done in 0..at { room.is_turn(source, waiting, bookings, done) } by {
-        turn_is_kept(room, source, waiting, so_far, bookings, done)
-      }
 
       prove every done in 0..at {
         if before.fits_nowhere(bookings[done].job) {
@@ -137,7 +132,6 @@ proof fn room_at_turn(
 
   claim room_in(budget) == room_in(start).after_placing(waiting[..at], booked[..at])
 
-  prove booked[at..] == waiting[at..]
   prove every hour, wh in budget.load {
     wh - start.load[hour]
       == booked[..at].sum(b => b.wh_at(hour)) - waiting[..at].sum(b => b.wh_at(hour))

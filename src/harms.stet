@@ -131,19 +131,16 @@ pub proof fn two_rounds_miss_no_sun(
 
   claim no_job_misses_the_sun(village, made)
 
-  round_adds_load(before_jobs, :mostly_sun, queue, ahead, 0)
   round_adds_load(after_extras, :sun_or_battery, ahead, made.bookings, 0)
   prove after_extras.extends(before_jobs) and finished.extends(after_extras)
   prove every at, booking in made.bookings {
     gains_nothing_by_moving(booking, before_jobs, finished)
   } by {
-    prove after_extras.is_turn(:sun_or_battery, ahead, made.bookings, at)
     if ahead[at].start is none {
       turn_misses_no_sun(
         before_jobs, after_extras, finished, :sun_or_battery, ahead, made.bookings, at,
       )
     } else {
-      prove booking == ahead[at]
       turn_misses_no_sun(before_jobs, before_jobs, finished, :mostly_sun, queue, ahead, at)
     }
   }
@@ -164,11 +161,7 @@ proof fn round_adds_load(
     booked[..at].sum(b => b.wh_at(hour)) >= waiting[..at].sum(b => b.wh_at(hour))
       and booked[at..].sum(b => b.wh_at(hour)) >= waiting[at..].sum(b => b.wh_at(hour))
   } by {
-    prove every each in 0..booked.size {
-      booked[each].wh_at(hour) >= waiting[each].wh_at(hour)
-    } by {
-      prove room.is_turn(source, waiting, booked, each)
-    }
+    prove every each in 0..booked.size { booked[each].wh_at(hour) >= waiting[each].wh_at(hour) }
   }
 }
 
@@ -193,18 +186,8 @@ proof fn turn_misses_no_sun(
   spec without_it = finished.after_placing([booked[at]], [])
   round_adds_load(room, source, waiting, booked, at)
   round_adds_load(room, source, waiting, booked, at + 1)
-  prove room.is_turn(source, waiting, booked, at)
-  prove at_turn.extends(before_jobs)
-  prove every hour in 0..room.load.size { at_turn.load[hour] <= without_it.load[hour] } by {
-    prove booked.sum(b => b.wh_at(hour))
-      == booked[..at].sum(b => b.wh_at(hour))
-        + booked[at].wh_at(hour)
-        + booked[at + 1..].sum(b => b.wh_at(hour))
-    prove waiting.sum(b => b.wh_at(hour))
-      == waiting[..at].sum(b => b.wh_at(hour)) + waiting[at + 1..].sum(b => b.wh_at(hour))
-  }
+  prove every hour in 0..room.load.size { at_turn.load[hour] <= without_it.load[hour] }
 
-  prove without_it.extends(at_turn)
   if booked[at].start is some(start) {
     spec job = booked[at].job
     prove at_turn.is_best_start(job, source, start)
@@ -215,8 +198,9 @@ proof fn turn_misses_no_sun(
       }
     } by {
       fitted_before(at_turn, without_it, job, other)
+
+      // So the job could have had that start at its turn, with at least as much sun.
       more_load_leaves_less_sun(at_turn, without_it, job, other)
-      prove at_turn.sun_for(job, other) <= at_turn.sun_for(job, start)
     }
   }
 }

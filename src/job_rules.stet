@@ -115,23 +115,6 @@ pub spec fn Room.after_placing(self, waiting: [Booking], booked: [Booking]) -> R
   Room { ..self, load }
 }
 
-// Later turns don't change what an earlier one had to choose from.
-pub proof fn turn_is_kept(
-  room: Room,
-  source: Source,
-  waiting: [Booking],
-  earlier: [Booking],
-  later: [Booking],
-  at: Int,
-) {
-  require room.is_turn(source, waiting, earlier, at), later.size == earlier.size
-  require every done in 0..=at { later[done] == earlier[done] }
-
-  claim room.is_turn(source, waiting, later, at)
-
-  prove later[..at] == earlier[..at]
-}
-
 // What fits once more has been granted would have fitted before.
 pub proof fn fitted_before(earlier: Room, later: Room, job: Job, start: Int) {
   require later.extends(earlier)
