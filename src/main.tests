@@ -75,6 +75,8 @@ test "bad input gets a message, exit code 2 and no plan" with scenarios {
       == CommandResult { exit_code: 2, stderr: "minigrid: \"x\": no such file or folder\n" }
     expect run_command("", input: small.replace("Mill", "Clinic"))
       == CommandResult { exit_code: 2, stderr: "minigrid: two meters are named Clinic\n" }
+    unknown = run_command("--tsv small.json")
+    expect unknown.exit_code == 2 and unknown.stdout == "" and unknown.stderr.contains("--tsv")
     expect run_command("--help").stdout.contains("usage")
   })
 }

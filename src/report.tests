@@ -243,3 +243,28 @@ test "a plan of no hours still warns of the carry-over" {
   village = Village { supply, basic_wh: [], carry_over_wh: 301, meters: [] }
   expect warnings(village, plan(village), 0) == ["the battery ends 1 Wh short of its carry-over"]
 }
+
+// The warnings for one dark hour, in which the battery loses 1 Wh. Its reserve is 200 Wh.
+fn dark_hour_warnings(charge_wh: Wh, essential: Wh, carry_over_wh: Wh = 0) -> List<Text> {
+  battery = Battery { ..ideal_battery(1000, charge_wh), standing_loss_w: 1 }
+  village = Village {
+    supply: Supply { battery, inverter_w: 100, solar_wh: [0] },
+    basic_wh: [0],
+    carry_over_wh,
+    meters: [Meter { name: "Clinic", kind: :clinic, essential_wh: [essential], extra_wh: [0] }],
+  }
+
+  warnings(village, plan(village), 23)
+}
+
+test "just enough gets no warning, and one watt-hour less gets one" {
+  expect dark_hour_warnings(251, 50).is_empty()
+  expect dark_hour_warnings(250, 50)
+    == ["Clinic is 1 Wh short of its essentials, starting at 23:00 on day 1"]
+  expect dark_hour_warnings(201, 0).is_empty()
+  expect dark_hour_warnings(200, 0)
+    == ["even with nothing switched on, the battery is under its reserve at 00:00 on day 2"]
+  expect dark_hour_warnings(301, 0, carry_over_wh: 300).is_empty()
+  expect dark_hour_warnings(300, 0, carry_over_wh: 300)
+    == ["the battery ends 1 Wh short of its carry-over"]
+}
