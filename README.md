@@ -76,7 +76,8 @@ fn main() {
 
 ## What's proved
 These hold for every plan that `planner.plan` returns, if the forecast and the losses are as given.
-They're stated in src/planner.stet, src/promises.stet and src/harms.stet.
+They're claimed in src/planner.stet, and spelled out in src/promises.stet, src/job_rules.stet and
+src/harms.stet.
 
 - The allowances never add up to more than the inverter's limit.
 - No hour ends with the battery under its reserve, unless it would with nothing switched on. Then
@@ -104,12 +105,28 @@ They're stated in src/planner.stet, src/promises.stet and src/harms.stet.
 - An extra is only cut if one more watt-hour wouldn't fit. Within an hour, a meter whose extra is
   cut gets as much for each of its shares as any other, apart from rounding by 1 Wh.
 
+The report has one proof. It finds as many warnings as there are shortfalls in a plan: one for each
+meter that lacks any of its essentials, one if any hour ends under the reserve, and one if the
+battery ends under the carry-over. So it finds none exactly when nothing falls short.
+
+### Where the proofs stop
+- They begin with a `Village`, and end with a `Plan` and the number of its warnings. They don't cover
+  the file or any printed text.
+- They take `closing_charge`, in src/battery.stet, as what a battery does in an hour.
+- A job's start is the best at its turn. Another order of turns might fit more jobs, or give them
+  more sun.
+- They don't say that planning ends, or that it never panics.
+
 ## What's only tested
-A slow model, which deals out one watt-hour at a time, has to give the same plans for generated
-villages. That covers how a shortage is spread over the hours,
-and that jobs which tie keep the file's order. Reading the file, printing the
-plan and its warnings, and that planning ends without a panic are also only tested. A script replays
-the printed plans of large villages against an exact battery. Planning a day for 5,000 meters takes
-about 0.1 s.
+- **How a shortage is spread over the hours, who gets an odd watt-hour, and that jobs which tie keep
+  the file's order.** A slow model, which deals out one watt-hour at a time, has to give the same
+  allowances, starts and accounts. Its generated villages have up to 30 hours, 12 meters and 60 jobs.
+- **Reading the file,** on examples, on generated villages and for every span of the clock.
+- **The tables, the CSV and the words of the warnings.** For generated villages, every cell and line
+  is compared with the plan.
+- **Exit codes.** 0 and 1 are tried on generated files, 2 on examples, and 3 on a full disk.
+- **That planning ends without a panic,** on generated villages with figures of any size.
+- **Large villages.** A script replays their printed plans against an exact battery. Planning a day
+  for 5,000 meters takes about 0.1 s.
 
 A `Village` whose lists don't match its forecast in length is checked at run time, and panics.
