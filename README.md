@@ -110,8 +110,8 @@ meter that lacks any of its essentials, one if any hour ends under the reserve, 
 battery ends under the carry-over. So it finds none exactly when nothing falls short.
 
 ### Where the proofs stop
-- They begin with a `Village`, and end with a `Plan` and the number of its warnings. They don't cover
-  the file or any printed text.
+- They begin with a `Village`, and end with a `Plan` and the number of its warnings. They don't
+  cover the file or any printed text.
 - They take `closing_charge`, in src/battery.stet, as what a battery does in an hour.
 - A job's start is the best at its turn. Another order of turns might fit more jobs, or give them
   more sun.
@@ -120,7 +120,7 @@ battery ends under the carry-over. So it finds none exactly when nothing falls s
 ## What's only tested
 - **How a shortage is spread over the hours, who gets an odd watt-hour, and that jobs which tie keep
   the file's order.** A slow model, which deals out one watt-hour at a time, has to give the same
-  allowances, starts and accounts. Its generated villages have up to 30 hours, 12 meters and 60 jobs.
+  allowances, starts and accounts, for generated villages of up to 30 hours, 12 meters and 60 jobs.
 - **Reading the file,** on examples, on generated villages and for every span of the clock.
 - **The tables, the CSV and the words of the warnings.** For generated villages, every cell and line
   is compared with the plan.
