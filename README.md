@@ -43,13 +43,11 @@ A use is `{"watts": 40, "from": 18, "to": 6}`, and lasts all day if it has no ti
 a `name` and a number of `hours`, and runs once, without a break, between its times.
 
 ## As a library
-`planner.plan` takes a figure for each hour, and does no input or output. From a file in src/:
+`minigrid.plan` takes a figure for each hour, and does no input or output. Add this folder to your
+project with `stet add DIR village/minigrid`, and then:
 
 ```stet
-import ./battery { Battery }
-import ./planner
-import ./supply { Supply }
-import ./village { Meter, Village }
+import village/minigrid { Battery, Meter, Supply, Village }
 
 fn main() {
   battery = Battery {
@@ -60,7 +58,7 @@ fn main() {
     discharge_loss_percent: 10,
     standing_loss_w: 0,
   }
-  plan = planner.plan(Village {
+  plan = minigrid.plan(Village {
     supply: Supply { battery, inverter_w: 500, solar_wh: [0, 0] },
     basic_wh: [20, 0],
     meters: [
