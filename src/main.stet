@@ -4,9 +4,11 @@
 import cli
 import io
 import system
-import ./planner
-import ./report
-import ./village_file { Loaded }
+
+// The library is imported by name and not by path, so the command can only use what any caller can.
+import minigrid
+import minigrid/report
+import minigrid/village_file { Loaded }
 
 // Shares a village battery's energy among its meters, hour by hour.
 data Options {
@@ -33,7 +35,7 @@ fn main() -> u8 {
     return complain(bad_input, "{e}")
   }
 
-  plan = planner.plan(village)
+  plan = minigrid.plan(village)
   output = if options.csv {
     report.as_csv(village, plan, start_hour)
   } else {

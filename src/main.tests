@@ -160,7 +160,7 @@ test "any village's file gets its plan, and exit code 1 just when something fall
   start_hour: ClockHour,
 ) with scenarios {
   village = with_open_windows(small_village(seed))
-  made = planner.plan(village)
+  made = minigrid.plan(village)
   essentials = made.allowances.sum(row => row.sum(allowance => Int(allowance.essential)))
   charges = made.flows.map(flow => flow.closing)
   falls_short = essentials < village.meters.sum(meter => meter.essential_wh.sum(wh => Int(wh)))
