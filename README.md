@@ -3,9 +3,9 @@
 Shares a village battery among a clinic, shops and homes, hour by hour, on a night when it can't
 satisfy everyone. It's a library, with a small command that drives it.
 
-    stet build
-    tmp/main examples/cloudy_morning.json        # allowances, totals, jobs and battery accounts
-    tmp/main --csv examples/cloudy_morning.json  # a row for each meter and hour
+    stet build src/minigrid/main.stet -o tmp/minigrid
+    tmp/minigrid examples/cloudy_morning.json        # allowances, totals, jobs and battery accounts
+    tmp/minigrid --csv examples/cloudy_morning.json  # a row for each meter and hour
 
 It exits with 1 if it printed a plan with a warning, because essentials, the reserve or the
 carry-over fall short. 2 means bad input, and 3 that the output couldn't be written.
@@ -72,9 +72,12 @@ fn main() {
 }
 ```
 
+`village/minigrid/village_file` reads the JSON, and `village/minigrid/report` gives the tables, the
+CSV and the warnings. A plan is returned even when essentials are cut, so check `report.warnings`.
+
 ## What's proved
-These hold for every plan that `planner.plan` returns, if the forecast and the losses are as given.
-They're claimed in src/planner.stet, and spelled out in src/promises.stet, src/job_rules.stet and
+These hold for every plan that `minigrid.plan` returns, if the forecast and the losses are as given.
+They're claimed in minigrid.stet, and spelled out in src/promises.stet, src/job_rules.stet and
 src/harms.stet.
 
 - The allowances never add up to more than the inverter's limit.

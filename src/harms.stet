@@ -1,10 +1,10 @@
 // What must never happen to the village, stated without the planner's own notions of a floor or a
-// full hour. `planner.plan` claims each, and the lemmas here derive them from its promises.
+// full hour. `minigrid.plan` claims each, and the lemmas here derive them from its promises.
 import ./battery { Battery }
 import ./bookings { Booking }
 import ./job_rules { Room, fitted_before }
 import ./jobs { Job, Source }
-import ./planner { Allowance, Plan }
+import ../minigrid { Allowance, Plan }
 import ./promises
 import ./supply { Supply, lighter_load_is_safe }
 import ./village { Meter, Village }

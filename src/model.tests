@@ -3,7 +3,7 @@
 import ./battery { Wh }
 import ./helpers { busy_village, most_asked, small_village }
 import ./jobs { Job }
-import ./planner { plan }
+import ../minigrid { plan }
 import ./village { Meter, Village }
 
 type Table = List<List<Int>>  // by hour and then by meter

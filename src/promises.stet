@@ -1,8 +1,8 @@
-// What a plan promises, in terms of the allowances that it hands out. `planner.plan` claims each
+// What a plan promises, in terms of the allowances that it hands out. `minigrid.plan` claims each
 // of these. None of this runs.
 import ./bookings { Booking, are_in_turn, are_the_jobs_of }
 import ./job_rules { Room }
-import ./planner { Allowance, Plan }
+import ../minigrid { Allowance, Plan }
 import ./supply { Supply }
 import ./village { Meter, Village }
 

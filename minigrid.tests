@@ -1,7 +1,7 @@
-import ./helpers { ideal_battery }
-import ./jobs { Job }
-import ./supply { Supply }
-import ./village { DaysCut, Kind }
+import ./src/helpers { ideal_battery }
+import ./src/jobs { Job }
+import ./src/supply { Supply }
+import ./src/village { DaysCut, Kind }
 
 const nothing: List<Wh> = [0, 0, 0]
 

@@ -1,9 +1,10 @@
 // Writes a plan out. `start_hour` is the time by the clock at which its first hour begins.
+
+pub module
+
 import csv
 import unicode { Align }
-import ./bookings { Booking }
-import ./planner { Plan }
-import ./village { Village }
+import ./minigrid { Booking, Plan, Village }
 import ./village_file { ClockHour }
 
 // The whole plan, for the operator to read.

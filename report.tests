@@ -1,9 +1,9 @@
-import ./battery { Battery, Wh }
-import ./helpers { busy_village, ideal_battery, small_village }
-import ./jobs { HourCount, Job }
-import ./planner { plan }
-import ./supply { Supply }
-import ./village { Kind, Meter }
+import ./src/battery { Battery, Wh }
+import ./src/helpers { busy_village, ideal_battery, small_village }
+import ./src/jobs { HourCount, Job }
+import ./minigrid { plan }
+import ./src/supply { Supply }
+import ./src/village { Kind, Meter }
 
 data HourInput { solar: Wh, basic: Wh, essential: Wh, extra: Wh, may_run: Bool }
 type FewHours = List<HourInput> where it.size <= 6

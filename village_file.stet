@@ -1,11 +1,11 @@
 // Reads a village from JSON. The file gives times by the clock, and they repeat on each day of the
 // forecast.
+
+pub module
+
 import json { Json }
 import unicode
-import ./battery { Battery, Wh }
-import ./jobs { HourCount, Job }
-import ./supply { Supply }
-import ./village { DaysCut, Kind, Meter, Village }
+import ./minigrid { Battery, DaysCut, HourCount, Job, Kind, Meter, Supply, Village, Wh }
 
 pub type ClockHour = Int where 0 <= it <= 23
 
@@ -56,7 +56,7 @@ data Use { watts: Wh, from: ClockHour = 0, to: EndHour = 24 }
 data JobEntry { name: Name, watts: Wh, hours: HourCount, from: ClockHour = 0, to: EndHour = 24 }
   where from != to, "from and to must differ"
 
-pub fn load(source: [u8]) -> Loaded {
+pub fn load(source: [u8]) -> Loaded fails Problem | json.Error {
   // A misspelled "essential" mustn't be skipped.
   entry = json.decode_strict<VillageEntry>(source)
   clock = List.filled_by(entry.solar_wh.size, hour => (entry.start_hour + hour) % 24)

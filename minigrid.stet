@@ -1,14 +1,34 @@
 // The library's entry point. It grants one kind of use at a time, over the whole forecast, from the
 // most important to the least.
-import ./battery { Flow, Wh }
-import ./bookings { Booking, book_jobs, job_shares, queue_jobs, same_jobs_stay_whole }
-import ./budget { Budget, stays_full }
-import ./harms
-import ./job_rules { room_in }
-import ./promises
-import ./rationing { Asks, ration }
-import ./shares { Ask, is_fair }
-import ./village { Meter, Village }
+
+pub module
+
+import ./src/battery
+import ./src/bookings { book_jobs, job_shares, queue_jobs, same_jobs_stay_whole }
+import ./src/budget { Budget, stays_full }
+import ./src/harms
+import ./src/job_rules { room_in }
+import ./src/jobs
+import ./src/promises
+import ./src/rationing { Asks, ration }
+import ./src/shares { Ask, is_fair }
+import ./src/supply
+import ./src/village
+
+// Other packages can't import from src/, so these are their names for what a village and its plan
+// are made of.
+pub type Village = village.Village
+pub type Meter = village.Meter
+pub type Kind = village.Kind
+pub type DaysCut = village.DaysCut
+pub type Job = jobs.Job
+pub type HourCount = jobs.HourCount
+pub type Supply = supply.Supply
+pub type Battery = battery.Battery
+pub type Wh = battery.Wh
+pub type LossPercent = battery.LossPercent
+pub type Flow = battery.Flow
+pub type Booking = bookings.Booking
 
 // What one meter may use in one hour, by purpose.
 pub data Allowance { essential: Size, basic: Size, job: Size, extra: Size }

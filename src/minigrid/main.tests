@@ -1,13 +1,13 @@
 // These tests run the real main on a simulated machine.
 import server/scenarios { CommandResult, run_command, start_command }
-import ./battery { Wh }
-import ./helpers { small_village }
-import ./jobs { Job }
-import ./village { Meter, Village }
-import ./village_file { ClockHour }
+import ../battery { Wh }
+import ../helpers { small_village }
+import ../jobs { Job }
+import ../village { Meter, Village }
+import ../../village_file { ClockHour }
 
-const small: Str = embed "../test/small.json"
-const small_tables: Str = embed "../test/small.txt"
+const small: Str = embed "../../test/small.json"
+const small_tables: Str = embed "../../test/small.txt"
 
 fn with_tool(scene: fn()) {
   scenarios.run(main, autostart: false, files: [("small.json", small)], scene)
