@@ -122,6 +122,8 @@ battery ends under the carry-over. So it finds none exactly when nothing falls s
 - **How a shortage is spread over the hours, who gets an odd watt-hour, and that jobs which tie keep
   the file's order.** A slow model, which deals out one watt-hour at a time, has to give the same
   allowances, starts and accounts, for generated villages of up to 30 hours, 12 meters and 60 jobs.
+  Its requests stop at 12 Wh. For those of up to 12 kWh, a test checks that no hour goes short so
+  that another can have more.
 - **Reading the file,** on examples, on generated villages and for every span of the clock.
 - **The tables, the CSV and the words of the warnings.** For generated villages, every cell and line
   is compared with the plan.
