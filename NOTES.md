@@ -2,12 +2,27 @@
 
 ## Open questions about the spec
 - **What if even the essentials don't fit?** We still plan, since the operator needs a plan most on
-  that night. The clinic comes first, and the plan says what is short.
+  that night. The clinic comes first, and the plan says what is short. The cut is spread over the
+  hours, so a 70 W freezer may be allowed 35 W all night, and never run. The alternative is full
+  power for fewer hours.
 - **What if the battery is under its reserve with nothing switched on,** because it starts there or
-  its standing loss takes it there? We allow nothing that would take it any lower in those hours,
-  even for the clinic, and the plan says so.
+  its standing loss takes it there? We allow nothing that would leave it lower in such an hour than
+  if it were idle, and the plan says so. That rules out earlier hours too, and sun that would have
+  charged it. So a 90 W clinic gets nothing from 500 W of sun until the battery is back at its
+  reserve, and nothing all night if the standing loss would pass the reserve at dawn. We could
+  instead let essentials use the sun directly, or let the clinic go into the reserve.
+- **Should a job leave today's sun to charge the battery for tonight?** It takes its sunniest hours,
+  and sun counts as spare even if the battery needs it. So a 2 kWh job prefers 3,100 Wh this
+  afternoon to 3,000 Wh tomorrow, though that takes nearly 2 kWh from the evening's extras and
+  tomorrow would cost them nothing. The alternative is to prefer sun that would be spilled.
+- **Should a cut in the basic allowance be a warning?** It isn't one. Every home can get nothing
+  with exit code 0, and only the allowances and totals show it.
+- **Should jobs be rearranged, or shared among meters?** They aren't. A job that could run at any
+  time may take the only hour of a meter that was cut less, and among equals one meter's second job
+  goes ahead of the next meter's first.
 - **What about essentials after the forecast ends?** A plan can't see them, and would spend down to
-  the reserve. So the operator can name a carry-over, which only essentials may use.
+  the reserve. So the operator can name a carry-over, which only essentials may use. It comes ahead
+  of basic allowances, and it's 0 if she leaves it out.
 - **Does the inverter's limit cover charging too?** We assume that the panels charge the battery
   directly, at any rate, and that all that customers use goes through the inverter.
 - **May a job run on the battery when it has no sunny hour?** Only on what the extras leave. A job
@@ -20,7 +35,8 @@
 4. Every watt-hour is accounted for: it's delivered, lost, spilled or stored.
 5. No job or extra costs a home any of its basic allowance.
 6. A job runs whole and within its hours, or not at all.
-7. Whoever was cut more in the last week gets a larger share of the extras.
+7. Whoever was cut more in the last week gets a larger share of an hour's extras, apart from the odd
+   watt-hour.
 
 ## Other rules
 - An allowance is also a limit on power: 90 Wh means at most 90 W through that hour. Unused
@@ -37,9 +53,12 @@
   to spare, then the earliest.
 - Odd watt-hours go to the earliest hour, and to the meter that's listed first.
 - A use or a job's window includes its `from` hour but not its `to`, may pass midnight, and repeats
-  on each day of the forecast. Equal times are refused. Uses that overlap add up.
+  on each day of the forecast. Equal times are refused. Uses that overlap add up. If only one time
+  is given, the other is midnight.
+- A carry-over above the battery's capacity is accepted, and always gets a warning.
 - Unknown fields are refused, and so are two meters whose names differ only in case or in spaces at
   the ends.
 - A control character in a name is printed as U+FFFD in the tables and their warnings, and escaped
-  on standard error. The CSV keeps names as they were given.
+  on standard error. The CSV keeps names as they were given, even one that a spreadsheet would take
+  for a formula.
 - The program keeps no history. The operator supplies `days_cut` each day.

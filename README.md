@@ -8,7 +8,8 @@ satisfy everyone. It's a library, with a small command that drives it.
     tmp/minigrid --csv examples/cloudy_morning.json  # a row for each meter and hour
 
 It exits with 1 if it printed a plan with a warning, because essentials, the reserve or the
-carry-over fall short. 2 means bad input, and 3 that the output couldn't be written.
+carry-over fall short. A cut in the basic allowances gets no warning. 2 means bad input, and 3 that
+the output couldn't be written.
 
 ## How it shares
 Each step takes what it can over the whole forecast, without touching what earlier steps were given.
@@ -19,6 +20,8 @@ Each step takes what it can over the whole forecast, without touching what earli
 4. Jobs for which spare sun supplies at least half the energy, each in its sunniest safe hours.
 5. Extras. A meter has one share, and one more for each of the last seven days that it was cut.
 6. The other jobs, if they still fit.
+
+Spare sun is what no allowance uses yet, even if it would have charged the battery for the night.
 
 When steps 1, 3 or 5 run short, every request in every hour is capped at one common level (for
 extras, a level for each share). So small requests are met in full, asking for more than that
@@ -82,7 +85,7 @@ src/harms.stet.
 
 - The allowances never add up to more than the inverter's limit.
 - No hour ends with the battery under its reserve, unless it would with nothing switched on. Then
-  the allowances take it no lower.
+  it ends just as it would have, even if that leaves the clinic dark in the sun.
 - In every hour, opening charge + solar = delivered + lost + spilled + closing charge, in whole
   watt-hours. What's delivered is the sum of the allowances. Only a full battery spills, and it
   spills just the spare sun that it didn't need to end full. That leaves one figure for what's lost.
@@ -115,7 +118,9 @@ battery ends under the carry-over. So it finds none exactly when nothing falls s
   cover the file or any printed text.
 - They take `closing_charge`, in src/battery.stet, as what a battery does in an hour.
 - A job's start is the best at its turn. Another order of turns might fit more jobs, or give them
-  more sun.
+  more sun, and another start might leave more for the extras.
+- They compare meters within an hour, and not one hour with another. That the evening can't leave
+  the dawn dark, when both want the same kind of use, is only tested.
 - They don't say that planning ends, or that it never panics.
 
 ## What's only tested
@@ -130,6 +135,8 @@ battery ends under the carry-over. So it finds none exactly when nothing falls s
 - **Exit codes.** 0 and 1 are tried on generated files, 2 on examples, and 3 on a full disk.
 - **That planning ends without a panic,** on generated villages with figures of any size.
 - **Large villages.** A script replays their printed plans against an exact battery. Planning a day
-  for 5,000 meters takes about 0.1 s.
+  for 5,000 meters takes about 0.1 s, and a week about 1 s. Time grows with at least the square of
+  the forecast's length, so a year for 50 meters takes nearly 2 minutes.
+- **Using the library from another project.** A script adds it to one, and runs the example above.
 
 A `Village` whose lists don't match its forecast in length is checked at run time, and panics.
